@@ -1,0 +1,34 @@
+// The lie of the land, and how fast the open water runs. Lengths are in millimeters, and speeds are
+// in millimeters a tick.
+
+pub const tick = 100ms
+
+pub const length = 80_000
+pub const width = 24_000
+pub const near_bank_depth = 10_000
+pub const far_bank_depth = 8_000
+
+// The water runs toward a larger x. It lies between y = 0, where the herd starts, and y = `width`.
+pub type Along = Int where 0 <= it < length
+pub type Across = Int where -near_bank_depth <= it < width + far_bank_depth
+pub data Place { x: Along, y: Across }
+
+pub type Speed = Int where 0 <= it <= 1000
+
+pub data River {
+  midstream_current: Speed,
+  // The ramp is the only way up the far bank. Above it is a cliff, and below it are mud flats.
+  ramp_start: Along,
+  ramp_end: Along,
+}
+
+pub const mara = River { midstream_current: 190, ramp_start: 38_000, ramp_end: 48_000 }
+
+pub fn Place.is_in_water(self) -> Bool { 0 <= @y < width }
+
+// The current where no body breaks it. It's fastest in midstream, and 40% of that at the edges.
+pub fn River.open_current(self, place: Place) -> Speed {
+  if not place.is_in_water() { return 0 }
+  depth_percent = 400 * place.y * (width - place.y) / (width * width)
+  @midstream_current * (40 + 60 * depth_percent / 100) / 100
+}

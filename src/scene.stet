@@ -1,0 +1,97 @@
+// Paints the river from above. The far bank is at the top, and the water runs to the right.
+import extra/tui { Color, Frame, Style }
+import ./river { Place, River }
+
+// A terminal's cell is about twice as tall as it's wide.
+const cell_width = 1000
+const cell_height = 2000
+const top = river.width + river.far_bank_depth
+
+pub const columns = river.length / cell_width
+pub const rows = (top + river.near_bank_depth) / cell_height
+
+data Cell { glyph: Str, color: Color, background: Color }
+
+// From slack water to a torrent, with a shade for each `shade_step` of speed.
+const water_shades: [Color; 8] = [
+  :rgb(84, 168, 164),
+  :rgb(62, 148, 156),
+  :rgb(44, 126, 146),
+  :rgb(32, 104, 134),
+  :rgb(24, 84, 120),
+  :rgb(19, 68, 106),
+  :rgb(15, 54, 92),
+  :rgb(12, 42, 78),
+]
+
+const shade_step = 28
+
+fn middle_of(column: Int, row: Int) -> Place {
+  Place { x: column * cell_width + cell_width / 2, y: top - row * cell_height - cell_height / 2 }
+}
+
+// A fixed number from 0 to 99 for each cell, to scatter grass and ripples.
+fn speckle(column: Int, row: Int) -> Int {
+  mixed = (u32.wrap(column) *% 0x9e37_79b1) ^ (u32.wrap(row) *% 0x85eb_ca6b)
+  Int(((mixed ^ (mixed >> 15)) *% 0x2c1b_3c6d) >> 16) % 100
+}
+
+fn grass(grain: Int) -> Cell {
+  glyph = if grain < 6 { "\"" } else if grain < 14 { "," } else { " " }
+  Cell { glyph, color: :rgb(84, 122, 54), background: :rgb(44, 76, 34) }
+}
+
+fn dust(grain: Int) -> Cell {
+  glyph = if grain < 5 { "," } else if grain < 10 { "'" } else { " " }
+  Cell { glyph, color: :rgb(112, 94, 54), background: :rgb(72, 58, 34) }
+}
+
+fn mud(grain: Int) -> Cell {
+  glyph = if grain < 14 { "_" } else { " " }
+  Cell { glyph, color: :rgb(92, 76, 66), background: :rgb(54, 44, 40) }
+}
+
+const cliff = Cell { glyph: "#", color: :rgb(118, 82, 58), background: :rgb(74, 48, 34) }
+const ramp = Cell { glyph: "^", color: :rgb(240, 214, 140), background: :rgb(150, 118, 60) }
+
+fn far_bank(stream: River, place: Place, grain: Int) -> Cell {
+  is_shore = place.y < river.width + cell_height
+  if place.x >= stream.ramp_end {
+    // The mud flats widen downstream.
+    inland = place.y - river.width
+    if place.x - stream.ramp_end >= inland - cell_height { mud(grain) } else { grass(grain) }
+  } else if not is_shore {
+    grass(grain)
+  } else if place.x < stream.ramp_start {
+    cliff
+  } else {
+    ramp
+  }
+}
+
+// The ripples of each row slide along at the speed of its water.
+fn water(stream: River, place: Place, ticks: Int) -> Cell {
+  current = stream.open_current(place)
+  source = (place.x - ticks * current).floor_div(cell_width)
+  is_ripple = speckle(source.floor_div(2), place.y) < 11
+  Cell {
+    glyph: if is_ripple { "~" } else { " " },
+    color: :rgb(78, 134, 176),
+    background: water_shades[min(current / shade_step, water_shades.size - 1)],
+  }
+}
+
+fn ground(stream: River, place: Place, ticks: Int) -> Cell {
+  if place.is_in_water() { return water(stream, place, ticks) }
+  grain = speckle(place.x, place.y)
+  if place.y < 0 { dust(grain) } else { far_bank(stream, place, grain) }
+}
+
+pub fn paint(edit frame: Frame, stream: River, ticks: Int) {
+  for row in 0..rows {
+    for column in 0..columns {
+      cell = ground(stream, middle_of(column, row), ticks)
+      frame.put(column, row, cell.glyph, Style { color: cell.color, background: cell.background })
+    }
+  }
+}
