@@ -1,7 +1,7 @@
 // The state of the game. This module knows nothing about the screen.
+import ./crossing { Crossing }
+import ./river
 
-pub type App { pub readonly ticks: Size = 0 }
+pub data App { crossing: Crossing }
 
-pub fn App.new() -> App { App {} }
-
-pub fn App.tick(edit self) { @ticks += 1 }
+pub fn App.new() -> App { App { crossing: Crossing.new(river.mara) } }

@@ -1,5 +1,7 @@
 // Paints the river from above. The far bank is at the top, and the water runs to the right.
 import extra/tui { Color, Frame, Style }
+import ./animal { Animal }
+import ./crossing { Crossing }
 import ./river { Place, River }
 
 // A terminal's cell is about twice as tall as it's wide.
@@ -87,11 +89,20 @@ fn ground(stream: River, place: Place, ticks: Int) -> Cell {
   if place.y < 0 { dust(grain) } else { far_bank(stream, place, grain) }
 }
 
-pub fn paint(edit frame: Frame, stream: River, ticks: Int) {
+fn put_animal(edit frame: Frame, beast: Animal, crossing: Crossing) {
+  column = beast.place.x / cell_width
+  row = (top - 1 - beast.place.y) / cell_height
+  background = ground(crossing.stream, middle_of(column, row), crossing.ticks).background
+  frame.put(column, row, "@", Style { color: :rgb(255, 255, 255), background, bold: true })
+}
+
+pub fn paint(edit frame: Frame, crossing: Crossing) {
   for row in 0..rows {
     for column in 0..columns {
-      cell = ground(stream, middle_of(column, row), ticks)
+      cell = ground(crossing.stream, middle_of(column, row), crossing.ticks)
       frame.put(column, row, cell.glyph, Style { color: cell.color, background: cell.background })
     }
   }
+
+  put_animal(edit frame, crossing.cow, crossing)
 }

@@ -1,18 +1,36 @@
 // What the screen shows, and what each key does.
 import extra/term_ui as ui
+import extra/tui { Key }
 import ./app { App }
+import ./crossing { Crossing }
+import ./heading { Arrow }
 import ./river
 import ./scene
+
+table keys_for(arrow: Arrow) -> [Key; 2] {
+  :up    => [:up, :char('w')]
+  :down  => [:down, :char('s')]
+  :left  => [:left, :char('a')]
+  :right => [:right, :char('d')]
+}
 
 // This runs again after every key or timer, so change the state only inside a handler, such as
 // `if ui.is_pressed(…)` or `if ui.every(…)`.
 pub fn show(edit app: App) {
-  ui.label("The Living Breakwater")
-  ui.canvas(
-    height: :fixed(scene.rows),
-    (edit frame) => scene.paint(edit frame, river.mara, app.ticks),
-  )
-  if ui.every("tick", river.tick) { app.tick() }
-  if ui.is_pressed(:char('q'), help: "quit") { ui.quit() }
-  ui.key_help()
+  ui.label("The Living Breakwater  {app.crossing.heading.symbol()}")
+  ui.canvas(height: :fixed(scene.rows), (edit frame) => scene.paint(edit frame, app.crossing))
+  play(edit app.crossing)
+  if ui.is_pressed(:char('q')) { ui.quit() }
+  ui.label("arrows steer  space hold  q quit")
+}
+
+fn play(edit crossing: Crossing) {
+  for arrow in Arrow.all {
+    for key in keys_for(arrow) {
+      if ui.is_pressed(key) { crossing.steer(arrow) }
+    }
+  }
+
+  if ui.is_pressed(:char(' ')) { crossing.hold() }
+  if ui.every("tick", river.tick) { crossing.tick() }
 }

@@ -31,3 +31,31 @@ test "the water moves" {
   player.wait(10)
   expect player.screen() != before
 }
+
+fn Player.press(edit self, keys: Str) {
+  @session.send_keys(keys)
+  _ = @screen()
+}
+
+// Returns the old cow's column and row on the screen.
+fn Player.cow_cell(edit self) -> (Int, Int) {
+  for row, line in @screen().lines() {
+    if line.find('@') is some(column) and 1 <= row <= scene.rows { return (column, row) }
+  }
+
+  panic("the old cow isn't on the screen")
+}
+
+test "the arrows or the letters steer the old cow, and space stops her" {
+  var player = Player.new()
+  (column, row) = player.cow_cell()
+  player.press(each("\x1b[D", "a"))
+  player.wait(10)
+  expect player.cow_cell() == (column - 5, row)
+  player.press(" ")
+  player.wait(10)
+  expect player.cow_cell() == (column - 5, row)
+  player.press(each("\x1b[A", "w"))
+  player.wait(4)
+  expect player.cow_cell() == (column - 5, row - 1)
+}

@@ -1,0 +1,61 @@
+// One wildebeest, and the rules for where it can go.
+import ./river { Place, River, Speed }
+
+pub type Stamina = Int where 0 <= it <= 1_000_000
+
+pub table Kind | walk: Speed | swim: Speed | stamina: Stamina {
+  old_cow      | 500         | 190         | 90_000
+}
+
+pub type State = waiting | swimming | landed | swept
+
+// How far an animal means to move in one tick.
+pub data Stride { x: Int = 0, y: Int = 0 }
+
+pub data Animal { kind: Kind, place: Place, stamina: Stamina, state: State = :waiting }
+
+// What a tick of swimming costs in still water. The current's speed is added to it.
+const paddling_cost = 30
+
+pub fn Animal.is_spent(self) -> Bool { @stamina == 0 }
+
+pub fn Animal.is_out(self) -> Bool { @state is :landed | :swept }
+
+// The ramp takes strength to climb, while the mud flats below it catch anyone.
+fn Animal.can_climb_out(self, x: Int, stream: River) -> Bool {
+  x >= stream.ramp_end or (x >= stream.ramp_start and not @is_spent())
+}
+
+// Returns the animal one tick later. It takes the stride as far as the land allows, and `current`
+// is the speed of the water where it is.
+pub fn Animal.moved(self, stride: Stride, current: Speed, stream: River) -> Animal {
+  x = (@place.x + stride.x + current).clamp(0, river.length - 1)
+  y = (@place.y + stride.y).clamp(-river.near_bank_depth, river.width + river.far_bank_depth - 1)
+  match @state {
+    :waiting => if y < 0 {
+      Animal { ..self, place: Place { x, y } }
+    } else {
+      Animal { ..self, place: Place { x, y: 0 }, state: :swimming }
+    }
+    :swimming => @swum_to(Place { x, y }, current, stream)
+    :landed | :swept => Animal { ..self, place: Place { x, y: max(y, river.width) } }
+  }
+}
+
+fn Animal.swum_to(self, goal: Place, current: Speed, stream: River) -> Animal {
+  tired = Animal { ..self, stamina: max(@stamina - paddling_cost - current, 0) }
+  shore = Place { ..goal, y: river.width }
+
+  // The river bends at its end, and throws whatever it carries onto the flats.
+  if goal.x == river.length - 1 { return Animal { ..tired, place: shore, state: :swept } }
+  if goal.y < 0 { return Animal { ..tired, place: goal, state: :waiting } }
+  if goal.y >= river.width and @can_climb_out(goal.x, stream) {
+    return Animal {
+      ..tired,
+      place: shore,
+      state: if goal.x < stream.ramp_end { :landed } else { :swept },
+    }
+  }
+
+  Animal { ..tired, place: Place { ..goal, y: min(goal.y, river.width - 1) } }
+}

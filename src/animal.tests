@@ -1,0 +1,30 @@
+const ahead = Stride { y: 100 }
+
+fn swimmer(x: river.Along, y: river.Across, stamina: Stamina = 5000) -> Animal {
+  Animal { kind: :old_cow, place: Place { x, y }, stamina, state: :swimming }
+}
+
+fn state_at_far_bank(x: river.Along, stamina: Stamina = 5000) -> State {
+  swimmer(x, river.width - 1, stamina).moved(ahead, 0, river.mara).state
+}
+
+test "the cliff is above the ramp, and the mud flats are below it" {
+  expect state_at_far_bank(river.mara.ramp_start - 1) == :swimming
+  expect state_at_far_bank(river.mara.ramp_start) == :landed
+  expect state_at_far_bank(river.mara.ramp_end - 1) == :landed
+  expect state_at_far_bank(river.mara.ramp_end) == :swept
+}
+
+test "a spent swimmer can't climb the ramp, but still washes up" {
+  expect state_at_far_bank(river.mara.ramp_start, stamina: 0) == :swimming
+  expect state_at_far_bank(river.mara.ramp_end, stamina: 0) == :swept
+}
+
+test "the current carries a swimmer and tires it" {
+  expect swimmer(1000, 1000).moved(ahead, 70, river.mara) == swimmer(1070, 1100, stamina: 4900)
+}
+
+test "the bend washes up whoever gets that far" {
+  carried = swimmer(river.length - 50, 1000).moved(ahead, 70, river.mara)
+  expect carried.state == :swept and carried.place.y == river.width
+}
