@@ -5,6 +5,8 @@ pub type Stamina = Int where 0 <= it <= 1_000_000
 
 pub table Kind | walk: Speed | swim: Speed | stamina: Stamina {
   old_cow      | 500         | 190         | 90_000
+  adult        | 300         | 170         | 50_000
+  calf         | 240         | 130         | 25_000
 }
 
 pub type State = waiting | swimming | landed | swept
@@ -12,7 +14,16 @@ pub type State = waiting | swimming | landed | swept
 // How far an animal means to move in one tick.
 pub data Stride { x: Int = 0, y: Int = 0 }
 
-pub data Animal { kind: Kind, place: Place, stamina: Stamina, state: State = :waiting }
+pub fn Stride.plus(self, other: Stride) -> Stride { Stride { x: @x + other.x, y: @y + other.y } }
+
+pub data Animal {
+  kind: Kind,
+  // How many neighbors it has to see go before it dares.
+  threshold: Size,
+  place: Place,
+  stamina: Stamina,
+  state: State = :waiting,
+}
 
 // What a tick of swimming costs in still water. The current's speed is added to it.
 const paddling_cost = 30
@@ -27,13 +38,13 @@ fn Animal.can_climb_out(self, x: Int, stream: River) -> Bool {
 }
 
 // Returns the animal one tick later. It takes the stride as far as the land allows, and `current`
-// is the speed of the water where it is.
-pub fn Animal.moved(self, stride: Stride, current: Speed, stream: River) -> Animal {
+// is the speed of the water where it is. Unless it `dares`, no shove can get it off the bank.
+pub fn Animal.moved(self, stride: Stride, current: Speed, dares: Bool, stream: River) -> Animal {
   x = (@place.x + stride.x + current).clamp(0, river.length - 1)
   y = (@place.y + stride.y).clamp(-river.near_bank_depth, river.width + river.far_bank_depth - 1)
   match @state {
-    :waiting => if y < 0 {
-      Animal { ..self, place: Place { x, y } }
+    :waiting => if y < 0 or not dares {
+      Animal { ..self, place: Place { x, y: min(y, -1) } }
     } else {
       Animal { ..self, place: Place { x, y: 0 }, state: :swimming }
     }
@@ -48,7 +59,9 @@ fn Animal.swum_to(self, goal: Place, current: Speed, stream: River) -> Animal {
 
   // The river bends at its end, and throws whatever it carries onto the flats.
   if goal.x == river.length - 1 { return Animal { ..tired, place: shore, state: :swept } }
-  if goal.y < 0 { return Animal { ..tired, place: goal, state: :waiting } }
+
+  // Only the old cow can turn back.
+  if goal.y < 0 and @kind is :old_cow { return Animal { ..tired, place: goal, state: :waiting } }
   if goal.y >= river.width and @can_climb_out(goal.x, stream) {
     return Animal {
       ..tired,
@@ -57,5 +70,5 @@ fn Animal.swum_to(self, goal: Place, current: Speed, stream: River) -> Animal {
     }
   }
 
-  Animal { ..tired, place: Place { ..goal, y: min(goal.y, river.width - 1) } }
+  Animal { ..tired, place: Place { ..goal, y: goal.y.clamp(0, river.width - 1) } }
 }

@@ -1,11 +1,11 @@
 const ahead = Stride { y: 100 }
 
 fn swimmer(x: river.Along, y: river.Across, stamina: Stamina = 5000) -> Animal {
-  Animal { kind: :old_cow, place: Place { x, y }, stamina, state: :swimming }
+  Animal { kind: :adult, threshold: 1, place: Place { x, y }, stamina, state: :swimming }
 }
 
 fn state_at_far_bank(x: river.Along, stamina: Stamina = 5000) -> State {
-  swimmer(x, river.width - 1, stamina).moved(ahead, 0, river.mara).state
+  swimmer(x, river.width - 1, stamina).moved(ahead, 0, true, river.mara).state
 }
 
 test "the cliff is above the ramp, and the mud flats are below it" {
@@ -21,10 +21,24 @@ test "a spent swimmer can't climb the ramp, but still washes up" {
 }
 
 test "the current carries a swimmer and tires it" {
-  expect swimmer(1000, 1000).moved(ahead, 70, river.mara) == swimmer(1070, 1100, stamina: 4900)
+  expect swimmer(1000, 1000).moved(ahead, 70, true, river.mara)
+    == swimmer(1070, 1100, stamina: 4900)
 }
 
 test "the bend washes up whoever gets that far" {
-  carried = swimmer(river.length - 50, 1000).moved(ahead, 70, river.mara)
+  carried = swimmer(river.length - 50, 1000).moved(ahead, 70, true, river.mara)
   expect carried.state == :swept and carried.place.y == river.width
+}
+
+test "an animal that doesn't dare can't be shoved in" {
+  on_brink = Animal { ..swimmer(1000, -1), state: :waiting }
+  expect on_brink.moved(ahead, 0, false, river.mara) == on_brink
+  expect on_brink.moved(ahead, 0, true, river.mara).state == :swimming
+}
+
+test "only the old cow can turn back" {
+  back = Stride { y: -100 }
+  expect swimmer(1000, 0).moved(back, 0, true, river.mara).state == :swimming
+  expect Animal { ..swimmer(1000, 0), kind: :old_cow }.moved(back, 0, true, river.mara).state
+    == :waiting
 }

@@ -4,4 +4,4 @@ import ./river
 
 pub data App { crossing: Crossing }
 
-pub fn App.new() -> App { App { crossing: Crossing.new(river.mara) } }
+pub fn App.new(seed: Int) -> App { App { crossing: Crossing.new(river.mara, seed) } }

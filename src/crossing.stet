@@ -1,27 +1,58 @@
 // One attempt at the river, a tick at a time.
-import ./animal { Animal, Kind }
+import ./animal { Animal, Stride }
 import ./heading { Arrow, Heading }
-import ./river { Place, River }
+import ./herd
+import ./river { Along, River, Speed }
 import ./steering
+import ./trail { Trail }
 
 pub type Crossing {
   pub readonly stream: River,
-  pub readonly cow: Animal,
+  // The old cow comes first.
+  pub readonly animals: List<Animal>,
   pub readonly heading: Heading = Heading {},
+  pub readonly trail: Trail = Trail.new(),
   pub readonly ticks: Size = 0,
 }
 
-pub fn Crossing.new(stream: River) -> Crossing {
-  place = Place { x: 44_000, y: -3000 }
-  Crossing { stream, cow: Animal { kind: :old_cow, place, stamina: Kind.old_cow.stamina } }
+pub fn Crossing.new(stream: River, seed: Int) -> Crossing {
+  Crossing { stream, animals: herd.gather(stream, seed) }
 }
+
+pub fn Crossing.cow(self) -> Animal { @animals[0] }
 
 pub fn Crossing.steer(edit self, arrow: Arrow) { @heading = @heading.turned(arrow) }
 
 pub fn Crossing.hold(edit self) { @heading = Heading {} }
 
+// The herd gathers by the old cow while she's on the bank, and then where she went in.
+fn Crossing.rally(self) -> Along {
+  if @cow().state != :waiting and @trail.entry() is some(entry) { entry } else { @cow().place.x }
+}
+
+fn Crossing.stride(self, index: Size, current: Speed, dares: Bool) -> Stride {
+  beast = @animals[index]
+  if index == 0 and not beast.is_out() { return steering.lead(beast, @heading, current) }
+  wish = match beast.state {
+    :waiting => steering.approach(beast, @rally(), dares)
+    :swimming => steering.swim(beast, @trail, current)
+    :landed | :swept => steering.recover(beast, @stream)
+  }
+
+  wish.plus(steering.jostle(@animals, index))
+}
+
+fn Crossing.next_for(self, index: Size) -> Animal {
+  beast = @animals[index]
+  current = @stream.open_current(beast.place)
+  dares = herd.dares(beast, @animals, @stream)
+  beast.moved(@stride(index, current, dares), current, dares, @stream)
+}
+
+// Every animal acts on what it saw before the tick, so their order in the herd gives no advantage.
 pub fn Crossing.tick(edit self) {
-  current = @stream.open_current(@cow.place)
-  @cow = @cow.moved(steering.lead(@cow, @heading, current), current, @stream)
+  cow_was_at = @cow().place
+  @animals = List.filled_by(@animals.size, index => @next_for(index))
+  if @cow().state is :swimming { @trail.record(cow_was_at, @cow().place) }
   @ticks += 1
 }

@@ -3,33 +3,59 @@ fn Crossing.run(edit self, ticks: Int) {
 }
 
 test "the old cow stays on the bank until she's steered in" {
-  var crossing = Crossing.new(river.mara)
+  var crossing = Crossing.new(river.mara, 1)
   crossing.run(50)
-  expect crossing.cow.state == :waiting
+  expect crossing.cow().state == :waiting
   crossing.steer(:up)
   crossing.run(10)
-  expect crossing.cow.state == :swimming
+  expect crossing.cow().state == :swimming
 }
 
 test "she's swept past the ramp unless she starts upstream of it" {
   (walk, outcome) = each((0, animal.State.swept), (45, animal.State.landed))
-  var crossing = Crossing.new(river.mara)
+  var crossing = Crossing.new(river.mara, 1)
   crossing.steer(:left)
   crossing.run(walk)
   crossing.hold()
   crossing.steer(:up)
   crossing.run(200)
-  expect crossing.cow.state == outcome
+  expect crossing.cow().state == outcome
 }
 
 test "she can hold her place in the water until she's spent" {
-  var crossing = Crossing.new(river.mara)
+  var crossing = Crossing.new(river.mara, 1)
   crossing.steer(:up)
   crossing.run(30)
   crossing.hold()
-  place = crossing.cow.place
+  place = crossing.cow().place
   crossing.run(200)
-  expect crossing.cow.place == place
+  expect crossing.cow().place == place
   crossing.run(700)
-  expect crossing.cow.state == :swept
+  expect crossing.cow().state == :swept
+}
+
+test "the herd bunches around her, and nobody goes first" {
+  var crossing = Crossing.new(river.mara, 1)
+  crossing.run(300)
+  expect crossing.animals.all(beast => beast.state == :waiting)
+  expect crossing.animals.all(beast => (beast.place.x - crossing.cow().place.x).abs() < 14_000)
+}
+
+test "her plunge draws in the boldest, and they embolden the rest" {
+  var crossing = Crossing.new(river.mara, each(1..4))
+  crossing.run(150)
+  crossing.steer(:up)
+  while herd.tally(crossing.animals).swimming < 2 { crossing.tick() }
+
+  expect crossing.animals.all(beast => beast.state == :waiting or beast.threshold <= 1)
+  crossing.run(400)
+  expect herd.tally(crossing.animals).waiting == 0
+}
+
+test "a plunge that nobody sees draws nobody in" {
+  var crossing = Crossing.new(river.mara, 1)
+  crossing.animals[0].place.x = 1000
+  crossing.steer(:up)
+  crossing.run(400)
+  expect herd.tally(crossing.animals).waiting == crossing.animals.size - 1
 }

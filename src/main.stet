@@ -1,4 +1,4 @@
-// breakwater
+// breakwater [--seed N]
 //
 // Runs the game on the terminal until the player quits.
 import cli
@@ -10,7 +10,11 @@ import ./app { App }
 import ./view
 
 // Lead a herd of wildebeest across a river.
-data Options is cli.Cli {}
+data Options {
+  seed: u32?,  // play the herd with this number, and not a random one
+}
+
+Options is cli.Cli { seed as "--seed N" }
 
 // How long the program has to finish after a signal such as SIGTERM.
 const time_to_stop = 5s
@@ -29,8 +33,8 @@ fn run_on_screen(edit app: App) -> ui.Ending {
 }
 
 fn main() -> u8 {
-  _ = cli.read<Options>("breakwater") catch e { return cli.report(e) }
-  var app = App.new()
+  options = cli.read<Options>("breakwater") catch e { return cli.report(e) }
+  var app = App.new(options.seed else Random.below(10_000))
   ending = run_on_screen(edit app) catch e {
     return io.report(1, "breakwater: can't use the terminal: {e}")
   }

@@ -20,9 +20,20 @@ pub data River {
   // The ramp is the only way up the far bank. Above it is a cliff, and below it are mud flats.
   ramp_start: Along,
   ramp_end: Along,
+  // How far an animal can see.
+  sight: Along,
+  adults: u8,
+  calves: u8,
 }
 
-pub const mara = River { midstream_current: 190, ramp_start: 38_000, ramp_end: 48_000 }
+pub const mara = River {
+  midstream_current: 190,
+  ramp_start: 38_000,
+  ramp_end: 48_000,
+  sight: 9000,
+  adults: 63,
+  calves: 16,
+}
 
 pub fn Place.is_in_water(self) -> Bool { 0 <= @y < width }
 
@@ -31,4 +42,9 @@ pub fn River.open_current(self, place: Place) -> Speed {
   if not place.is_in_water() { return 0 }
   depth_percent = 400 * place.y * (width - place.y) / (width * width)
   @midstream_current * (40 + 60 * depth_percent / 100) / 100
+}
+
+pub fn River.is_in_sight(self, from: Place, to: Place) -> Bool {
+  (x, y) = (to.x - from.x, to.y - from.y)
+  x * x + y * y <= @sight * @sight
 }

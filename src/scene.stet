@@ -1,6 +1,6 @@
 // Paints the river from above. The far bank is at the top, and the water runs to the right.
 import extra/tui { Color, Frame, Style }
-import ./animal { Animal }
+import ./animal { Animal, Kind }
 import ./crossing { Crossing }
 import ./river { Place, River }
 
@@ -89,11 +89,31 @@ fn ground(stream: River, place: Place, ticks: Int) -> Cell {
   if place.y < 0 { dust(grain) } else { far_bank(stream, place, grain) }
 }
 
-fn put_animal(edit frame: Frame, beast: Animal, crossing: Crossing) {
-  column = beast.place.x / cell_width
-  row = (top - 1 - beast.place.y) / cell_height
+fn put_on_ground(edit frame: Frame, crossing: Crossing, place: Place, glyph: Str, style: Style) {
+  column = place.x / cell_width
+  row = (top - 1 - place.y) / cell_height
   background = ground(crossing.stream, middle_of(column, row), crossing.ticks).background
-  frame.put(column, row, "@", Style { color: :rgb(255, 255, 255), background, bold: true })
+  frame.put(column, row, glyph, Style { ..style, background })
+}
+
+fn glyph_of(beast: Animal) -> Str {
+  match beast.kind {
+    :old_cow => "@"
+    :adult => if beast.state is :waiting and beast.threshold > 3 { "m" } else { "M" }
+    :calf => "o"
+  }
+}
+
+fn style_of(beast: Animal) -> Style {
+  if beast.state is :swept or (beast.state is :swimming and beast.is_spent()) {
+    return Style { color: :rgb(255, 110, 96), bold: true }
+  }
+
+  match beast.kind {
+    :old_cow => Style { color: :rgb(255, 255, 255), bold: true }
+    :adult => Style { color: :rgb(206, 200, 192), bold: glyph_of(beast) == "M" }
+    :calf => Style { color: :rgb(255, 214, 70), bold: true }
+  }
 }
 
 pub fn paint(edit frame: Frame, crossing: Crossing) {
@@ -104,5 +124,16 @@ pub fn paint(edit frame: Frame, crossing: Crossing) {
     }
   }
 
-  put_animal(edit frame, crossing.cow, crossing)
+  for place in crossing.trail.places() {
+    put_on_ground(edit frame, crossing, place, ":", Style { color: :rgb(190, 220, 235) })
+  }
+
+  // Where two share a cell, the one that matters more to the player is on top.
+  for kind in [Kind.adult, Kind.calf, Kind.old_cow] {
+    for beast in crossing.animals {
+      if beast.kind == kind {
+        put_on_ground(edit frame, crossing, beast.place, glyph_of(beast), style_of(beast))
+      }
+    }
+  }
 }

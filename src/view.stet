@@ -4,6 +4,7 @@ import extra/tui { Key }
 import ./app { App }
 import ./crossing { Crossing }
 import ./heading { Arrow }
+import ./herd
 import ./river
 import ./scene
 
@@ -17,7 +18,10 @@ table keys_for(arrow: Arrow) -> [Key; 2] {
 // This runs again after every key or timer, so change the state only inside a handler, such as
 // `if ui.is_pressed(…)` or `if ui.every(…)`.
 pub fn show(edit app: App) {
-  ui.label("The Living Breakwater  {app.crossing.heading.symbol()}")
+  tally = herd.tally(app.crossing.animals)
+  ui.label(
+    "The Living Breakwater  {app.crossing.heading.symbol()}  waiting {tally.waiting}  swimming {tally.swimming}  landed {tally.landed}  swept {tally.swept}"
+  )
   ui.canvas(height: :fixed(scene.rows), (edit frame) => scene.paint(edit frame, app.crossing))
   play(edit app.crossing)
   if ui.is_pressed(:char('q')) { ui.quit() }

@@ -3,7 +3,7 @@
 type Player { app: App, session: ui.Session }
 
 fn Player.new() -> Player {
-  var player = Player { app: App.new(), session: ui.Session.new((80, 24)) }
+  var player = Player { app: App.new(1), session: ui.Session.new((80, 24)) }
   _ = player.screen()
   player
 }

@@ -1,0 +1,41 @@
+// The line that the old cow has taken through the water, which the others try to keep to.
+import ./river { Along, Place }
+
+const mark_spacing = 2000
+
+// `marks[n]` is where she last swam forward through y = n * `mark_spacing`.
+pub type Trail { marks: List<Along> = [] }
+
+pub fn Trail.new() -> Trail { Trail {} }
+
+// Notes a move of the old cow's. Each plunge starts a new trail.
+pub fn Trail.record(edit self, from: Place, to: Place) {
+  if from.y < 0 and to.y >= 0 { @marks.clear() }
+  mark = to.y.floor_div(mark_spacing)
+  if mark < 0 or mark <= from.y.floor_div(mark_spacing) { return }
+  if mark < @marks.size { @marks[mark] = to.x } else { @marks.push(to.x) }
+}
+
+pub fn Trail.entry(self) -> Along? { @marks.first() }
+
+// Returns where to aim from `y`, or none for a swimmer who has got ahead of the trail.
+pub fn Trail.aim(self, y: Int) -> Along? {
+  passed = y / mark_spacing
+  @marks.get(passed + 1) else @marks.get(passed)
+}
+
+pub fn Trail.places(self) -> List<Place> {
+  List.filled_by(@marks.size, mark => Place { x: @marks[mark], y: mark * mark_spacing })
+}
+
+test "a trail follows her forward, stays as she swims back, and starts again at a new plunge" {
+  var trail = Trail.new()
+  trail.record(Place { x: 500, y: -100 }, Place { x: 500, y: 0 })
+  trail.record(Place { x: 900, y: 1900 }, Place { x: 1000, y: 2000 })
+  trail.record(Place { x: 3000, y: 2000 }, Place { x: 3000, y: 1900 })
+  expect trail.entry() == 500 and trail.aim(0) == 1000 and trail.aim(3999) == 1000
+  expect trail.aim(4000) is none
+
+  trail.record(Place { x: 7000, y: -100 }, Place { x: 7000, y: 0 })
+  expect trail.places() == [Place { x: 7000, y: 0 }]
+}
