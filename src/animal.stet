@@ -3,10 +3,13 @@ import ./river { Place, River, Speed }
 
 pub type Stamina = Int where 0 <= it <= 1_000_000
 
-pub table Kind | walk: Speed | swim: Speed | stamina: Stamina {
-  old_cow      | 500         | 190         | 90_000
-  adult        | 300         | 170         | 50_000
-  calf         | 240         | 130         | 25_000
+pub type Percent = Int where 0 <= it <= 100
+
+// Bulk is how much cover an animal gives the water right behind it.
+pub table Kind | walk: Speed | swim: Speed | stamina: Stamina | bulk: Percent {
+  old_cow      | 500         | 190         | 90_000           | 100
+  adult        | 300         | 170         | 50_000           | 45
+  calf         | 240         | 130         | 25_000           | 5
 }
 
 pub type State = waiting | swimming | landed | swept

@@ -2,7 +2,8 @@
 import ./animal { Animal, Stride }
 import ./heading { Arrow, Heading }
 import ./herd
-import ./river { Along, River, Speed }
+import ./river { Along, Place, River, Speed }
+import ./shelter
 import ./steering
 import ./trail { Trail }
 
@@ -20,6 +21,10 @@ pub fn Crossing.new(stream: River, seed: Int) -> Crossing {
 }
 
 pub fn Crossing.cow(self) -> Animal { @animals[0] }
+
+pub fn Crossing.current_at(self, place: Place) -> Speed {
+  shelter.current_at(@animals, place, @stream)
+}
 
 pub fn Crossing.steer(edit self, arrow: Arrow) { @heading = @heading.turned(arrow) }
 
@@ -44,7 +49,7 @@ fn Crossing.stride(self, index: Size, current: Speed, dares: Bool) -> Stride {
 
 fn Crossing.next_for(self, index: Size) -> Animal {
   beast = @animals[index]
-  current = @stream.open_current(beast.place)
+  current = @current_at(beast.place)
   dares = herd.dares(beast, @animals, @stream)
   beast.moved(@stride(index, current, dares), current, dares, @stream)
 }

@@ -71,28 +71,31 @@ fn far_bank(stream: River, place: Place, grain: Int) -> Cell {
   }
 }
 
-// The ripples of each row slide along at the speed of its water.
-fn water(stream: River, place: Place, ticks: Int) -> Cell {
-  current = stream.open_current(place)
-  source = (place.x - ticks * current).floor_div(cell_width)
-  is_ripple = speckle(source.floor_div(2), place.y) < 11
-  Cell {
-    glyph: if is_ripple { "~" } else { " " },
-    color: :rgb(78, 134, 176),
-    background: water_shades[min(current / shade_step, water_shades.size - 1)],
+// The ripples of each row slide along at the speed of its open water, and die in slack water. That
+// has a glyph of its own, so that it shows without color.
+fn water(crossing: Crossing, place: Place) -> Cell {
+  open = crossing.stream.open_current(place)
+  current = crossing.current_at(place)
+  background = water_shades[min(current / shade_step, water_shades.size - 1)]
+  if current * 3 <= open * 2 {
+    return Cell { glyph: ".", color: :rgb(150, 210, 204), background }
   }
+
+  source = (place.x - crossing.ticks * open).floor_div(cell_width)
+  is_ripple = speckle(source.floor_div(2), place.y) < 11
+  Cell { glyph: if is_ripple { "~" } else { " " }, color: :rgb(78, 134, 176), background }
 }
 
-fn ground(stream: River, place: Place, ticks: Int) -> Cell {
-  if place.is_in_water() { return water(stream, place, ticks) }
+fn ground(crossing: Crossing, place: Place) -> Cell {
+  if place.is_in_water() { return water(crossing, place) }
   grain = speckle(place.x, place.y)
-  if place.y < 0 { dust(grain) } else { far_bank(stream, place, grain) }
+  if place.y < 0 { dust(grain) } else { far_bank(crossing.stream, place, grain) }
 }
 
 fn put_on_ground(edit frame: Frame, crossing: Crossing, place: Place, glyph: Str, style: Style) {
   column = place.x / cell_width
   row = (top - 1 - place.y) / cell_height
-  background = ground(crossing.stream, middle_of(column, row), crossing.ticks).background
+  background = ground(crossing, middle_of(column, row)).background
   frame.put(column, row, glyph, Style { ..style, background })
 }
 
@@ -119,7 +122,7 @@ fn style_of(beast: Animal) -> Style {
 pub fn paint(edit frame: Frame, crossing: Crossing) {
   for row in 0..rows {
     for column in 0..columns {
-      cell = ground(crossing.stream, middle_of(column, row), crossing.ticks)
+      cell = ground(crossing, middle_of(column, row))
       frame.put(column, row, cell.glyph, Style { color: cell.color, background: cell.background })
     }
   }

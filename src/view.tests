@@ -59,3 +59,11 @@ test "the arrows or the letters steer the old cow, and space stops her" {
   player.wait(4)
   expect player.cow_cell() == (column - 5, row - 1)
 }
+
+test "slack water shows downstream of a swimmer" {
+  var player = Player.new()
+  expect not player.screen().contains("..")
+  player.press("w")
+  player.wait(12)
+  expect player.screen().contains("@..")
+}
