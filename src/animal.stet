@@ -7,10 +7,12 @@ pub type Percent = Int where 0 <= it <= 100
 
 // Bulk is how much cover an animal gives the water right behind it.
 pub table Kind | walk: Speed | swim: Speed | stamina: Stamina | bulk: Percent {
-  old_cow      | 500         | 190         | 90_000           | 100
-  adult        | 300         | 170         | 50_000           | 45
-  calf         | 240         | 130         | 25_000           | 5
+  old_cow      | 600         | 185         | 100_000          | 100
+  adult        | 380         | 170         | 44_000           | 30
+  calf         | 270         | 135         | 24_000           | 5
 }
+
+pub const full_resolve = 30
 
 pub type State = waiting | swimming | landed | swept
 
@@ -23,15 +25,23 @@ pub data Animal {
   kind: Kind,
   // How many neighbors it has to see go before it dares.
   threshold: Size,
+  // How many more ticks it has to watch that many go before it moves to follow.
+  qualms: Size = 0,
   place: Place,
   stamina: Stamina,
   state: State = :waiting,
+  // How many more ticks it will swim with a will, if it finds nobody to follow.
+  resolve: Size = full_resolve,
 }
 
-// What a tick of swimming costs in still water. The current's speed is added to it.
-const paddling_cost = 30
+// What a tick of swimming costs. Rough water adds to that, and so does fighting it.
+fn effort(stride: Stride, current: Speed) -> Size { 20 + current / 2 + max(-stride.x, 0) }
 
 pub fn Animal.is_spent(self) -> Bool { @stamina == 0 }
+
+pub fn Animal.is_bold(self) -> Bool { @kind != :calf and @threshold <= 2 }
+
+pub fn Animal.is_hesitating(self) -> Bool { @state == :swimming and @resolve == 0 }
 
 pub fn Animal.is_out(self) -> Bool { @state is :landed | :swept }
 
@@ -46,18 +56,22 @@ pub fn Animal.moved(self, stride: Stride, current: Speed, dares: Bool, stream: R
   x = (@place.x + stride.x + current).clamp(0, river.length - 1)
   y = (@place.y + stride.y).clamp(-river.near_bank_depth, river.width + river.far_bank_depth - 1)
   match @state {
-    :waiting => if y < 0 or not dares {
-      Animal { ..self, place: Place { x, y: min(y, -1) } }
+    :waiting => if y < 0 or not dares or @qualms > 0 {
+      Animal {
+        ..self,
+        place: Place { x, y: min(y, -1) },
+        qualms: if dares { max(@qualms - 1, 0) } else { @qualms },
+      }
     } else {
       Animal { ..self, place: Place { x, y: 0 }, state: :swimming }
     }
-    :swimming => @swum_to(Place { x, y }, current, stream)
+    :swimming => @swum_to(Place { x, y }, effort(stride, current), stream)
     :landed | :swept => Animal { ..self, place: Place { x, y: max(y, river.width) } }
   }
 }
 
-fn Animal.swum_to(self, goal: Place, current: Speed, stream: River) -> Animal {
-  tired = Animal { ..self, stamina: max(@stamina - paddling_cost - current, 0) }
+fn Animal.swum_to(self, goal: Place, cost: Size, stream: River) -> Animal {
+  tired = Animal { ..self, stamina: max(@stamina - cost, 0) }
   shore = Place { ..goal, y: river.width }
 
   // The river bends at its end, and throws whatever it carries onto the flats.

@@ -22,7 +22,7 @@ test "a spent swimmer can't climb the ramp, but still washes up" {
 
 test "the current carries a swimmer and tires it" {
   expect swimmer(1000, 1000).moved(ahead, 70, true, river.mara)
-    == swimmer(1070, 1100, stamina: 4900)
+    == swimmer(1070, 1100, stamina: 4945)
 }
 
 test "the bend washes up whoever gets that far" {
@@ -41,4 +41,16 @@ test "only the old cow can turn back" {
   expect swimmer(1000, 0).moved(back, 0, true, river.mara).state == :swimming
   expect Animal { ..swimmer(1000, 0), kind: :old_cow }.moved(back, 0, true, river.mara).state
     == :waiting
+}
+
+test "fighting the current is more tiring than going with it" {
+  upstream = swimmer(1000, 1000).moved(Stride { x: -100 }, 70, true, river.mara)
+  downstream = swimmer(1000, 1000).moved(Stride { x: 100 }, 70, true, river.mara)
+  expect upstream.stamina == downstream.stamina - 100
+}
+
+test "qualms fade only while an animal dares, and it stays out until they're gone" {
+  doubter = Animal { ..swimmer(1000, -1), state: :waiting, qualms: 1 }
+  expect doubter.moved(ahead, 0, false, river.mara) == doubter
+  expect doubter.moved(ahead, 0, true, river.mara) == Animal { ..doubter, qualms: 0 }
 }

@@ -26,6 +26,9 @@ pub fn Crossing.current_at(self, place: Place) -> Speed {
   shelter.current_at(@animals, place, @stream)
 }
 
+// Whoever is still waiting by then has nobody left to follow.
+pub fn Crossing.is_over(self) -> Bool { @cow().is_out() and herd.tally(@animals).swimming == 0 }
+
 pub fn Crossing.steer(edit self, arrow: Arrow) { @heading = @heading.turned(arrow) }
 
 pub fn Crossing.hold(edit self) { @heading = Heading {} }
@@ -38,20 +41,26 @@ fn Crossing.rally(self) -> Along {
 fn Crossing.stride(self, index: Size, current: Speed, dares: Bool) -> Stride {
   beast = @animals[index]
   if index == 0 and not beast.is_out() { return steering.lead(beast, @heading, current) }
+  if beast.state is :waiting and dares and beast.qualms == 0 {
+    return steering.plunge(beast, @rally())
+  }
+
+  shove = steering.jostle(@animals, index)
   wish = match beast.state {
-    :waiting => steering.approach(beast, @rally(), dares)
-    :swimming => steering.swim(beast, @trail, current)
+    :waiting => steering.bunch(beast, @rally(), shove, is_led: @cow().state == :waiting)
+    :swimming => steering.swim(beast, steering.line_for(beast, @trail, @stream), current)
     :landed | :swept => steering.recover(beast, @stream)
   }
 
-  wish.plus(steering.jostle(@animals, index))
+  wish.plus(shove)
 }
 
 fn Crossing.next_for(self, index: Size) -> Animal {
   beast = @animals[index]
   current = @current_at(beast.place)
   dares = herd.dares(beast, @animals, @stream)
-  beast.moved(@stride(index, current, dares), current, dares, @stream)
+  moved = beast.moved(@stride(index, current, dares), current, dares, @stream)
+  Animal { ..moved, resolve: steering.next_resolve(beast, @animals) }
 }
 
 // Every animal acts on what it saw before the tick, so their order in the herd gives no advantage.

@@ -12,7 +12,7 @@ test "the old cow stays on the bank until she's steered in" {
 }
 
 test "she's swept past the ramp unless she starts upstream of it" {
-  (walk, outcome) = each((0, animal.State.swept), (45, animal.State.landed))
+  (walk, outcome) = each((0, animal.State.swept), (55, animal.State.landed))
   var crossing = Crossing.new(river.mara, 1)
   crossing.steer(:left)
   crossing.run(walk)
@@ -49,7 +49,9 @@ test "her plunge draws in the boldest, and they embolden the rest" {
 
   expect crossing.animals.all(beast => beast.state == :waiting or beast.threshold <= 1)
   crossing.run(400)
-  expect herd.tally(crossing.animals).waiting == 0
+
+  // The very last may find too few left in sight.
+  expect crossing.animals.all(beast => beast.state != :waiting or beast.threshold > 12)
 }
 
 test "a plunge that nobody sees draws nobody in" {
@@ -58,4 +60,17 @@ test "a plunge that nobody sees draws nobody in" {
   crossing.steer(:up)
   crossing.run(400)
   expect herd.tally(crossing.animals).waiting == crossing.animals.size - 1
+}
+
+test "a column that meets the cliff follows it down to the ramp, and then the crossing is over" {
+  var crossing = Crossing.new(river.mara, 1)
+  crossing.steer(:left)
+  crossing.run(70)
+  crossing.hold()
+  crossing.run(100)
+  expect not crossing.is_over()
+  crossing.steer(:up)
+  crossing.run(600)
+  expect crossing.is_over()
+  expect herd.tally(crossing.animals).landed > river.mara.adults * 9 / 10
 }

@@ -21,7 +21,7 @@ test "a new herd is all waiting, and only the old cow would go alone" (seed: Int
   expect tally(animals) == Tally { waiting: size, swimming: 0, landed: 0, swept: 0 }
   expect animals.filter(beast => dares(beast, animals, river.mara)) == [animals[0]]
   expect animals[0].kind == :old_cow
-  expect animals.count(beast => beast.threshold == 1) == boldest_count
+  expect animals.count(beast => beast.threshold == 1) == adults_per_threshold
 }
 
 test "a seed decides the herd" {

@@ -15,6 +15,8 @@ pub data Place { x: Along, y: Across }
 
 pub type Speed = Int where 0 <= it <= 1000
 
+type Headcount = Int where 0 <= it <= 200
+
 pub data River {
   midstream_current: Speed,
   // The ramp is the only way up the far bank. Above it is a cliff, and below it are mud flats.
@@ -22,16 +24,16 @@ pub data River {
   ramp_end: Along,
   // How far an animal can see.
   sight: Along,
-  adults: u8,
-  calves: u8,
+  adults: Headcount,
+  calves: Headcount,
 }
 
 pub const mara = River {
-  midstream_current: 190,
+  midstream_current: 230,
   ramp_start: 38_000,
   ramp_end: 48_000,
   sight: 9000,
-  adults: 63,
+  adults: 83,
   calves: 16,
 }
 
@@ -44,7 +46,7 @@ pub fn River.open_current(self, place: Place) -> Speed {
   @midstream_current * (40 + 60 * depth_percent / 100) / 100
 }
 
-pub fn River.is_in_sight(self, from: Place, to: Place) -> Bool {
-  (x, y) = (to.x - from.x, to.y - from.y)
-  x * x + y * y <= @sight * @sight
+pub fn Place.is_within(self, distance: Along, other: Place) -> Bool {
+  (x, y) = (other.x - @x, other.y - @y)
+  x * x + y * y <= distance * distance
 }

@@ -1,6 +1,6 @@
 // Paints the river from above. The far bank is at the top, and the water runs to the right.
 import extra/tui { Color, Frame, Style }
-import ./animal { Animal, Kind }
+import ./animal { Animal }
 import ./crossing { Crossing }
 import ./river { Place, River }
 
@@ -102,8 +102,18 @@ fn put_on_ground(edit frame: Frame, crossing: Crossing, place: Place, glyph: Str
 fn glyph_of(beast: Animal) -> Str {
   match beast.kind {
     :old_cow => "@"
-    :adult => if beast.state is :waiting and beast.threshold > 3 { "m" } else { "M" }
+    :adult if beast.is_hesitating() => "?"
+    :adult => if beast.state is :waiting and not beast.is_bold() { "m" } else { "M" }
     :calf => "o"
+  }
+}
+
+// Where two share a cell, the one that matters more to the player is on top.
+fn prominence(beast: Animal) -> Int {
+  match beast.kind {
+    :old_cow => 3
+    :calf => 2
+    :adult => if beast.is_bold() { 1 } else { 0 }
   }
 }
 
@@ -131,12 +141,7 @@ pub fn paint(edit frame: Frame, crossing: Crossing) {
     put_on_ground(edit frame, crossing, place, ":", Style { color: :rgb(190, 220, 235) })
   }
 
-  // Where two share a cell, the one that matters more to the player is on top.
-  for kind in [Kind.adult, Kind.calf, Kind.old_cow] {
-    for beast in crossing.animals {
-      if beast.kind == kind {
-        put_on_ground(edit frame, crossing, beast.place, glyph_of(beast), style_of(beast))
-      }
-    }
+  for beast in crossing.animals.sorted_by(prominence) {
+    put_on_ground(edit frame, crossing, beast.place, glyph_of(beast), style_of(beast))
   }
 }

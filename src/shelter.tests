@@ -29,6 +29,7 @@ test "a big body gives more shelter than a small one" {
 }
 
 test "a calf can hold its line behind a dense column, but not behind one adult" {
-  expect behind([body(1000), body(2000), body(3000), body(4000)]) < Kind.calf.swim * 4 / 5
+  expect behind(List.filled_by(8, n => body(1000 + n / 2 * 1000, aside: n % 2 * 1000)))
+    < Kind.calf.swim * 4 / 5
   expect behind([body(2500)]) > Kind.calf.swim
 }

@@ -4,8 +4,8 @@ import ./heading { Heading }
 import ./river { Along, Place, River, Speed }
 import ./trail { Trail }
 
-// A spent swimmer can only paddle feebly for the far bank.
-const spent_stride = Stride { y: 55 }
+// A swimmer follows only those that are this close.
+const following_distance = 6000
 
 // Calves keep this far downstream of the trail, in the lee of the adults.
 const lee_offset = 2500
@@ -13,8 +13,15 @@ const lee_offset = 2500
 // Animals take to the water within this distance of their line.
 const gate_reach = 1600
 
+// The last steps down the bank are slippery.
+const wading_speed = 60
+
 // Those that don't dare stop this far from the water.
 const balk_distance = 1500
+
+// Swimmers notice the ramp from this far out, and keep this far from its ends.
+const last_stretch = 4000
+const ramp_margin = 2000
 
 // How much room an animal wants along the river. It wants twice as much across, being long.
 const elbow_room = 1000
@@ -25,6 +32,9 @@ fn toward(x: Int, y: Int, speed: Int) -> Stride {
   if distance == 0 { return Stride {} }
   Stride { x: x * speed / distance, y: y * speed / distance }
 }
+
+// A spent swimmer can only go with the water, and paddle feebly for the far bank.
+const spent_stride = Stride { x: 70, y: 75 }
 
 pub fn lead(cow: Animal, heading: Heading, current: Speed) -> Stride {
   x = heading.downstream * 1000
@@ -42,27 +52,69 @@ fn own_line(beast: Animal, trail_x: Along) -> Int {
   if beast.kind is :calf { trail_x + lee_offset } else { trail_x }
 }
 
-// On the near bank they bunch around `rally`, and those that dare push on into the water there.
-pub fn approach(beast: Animal, rally: Along, dares: Bool) -> Stride {
+// On the near bank they bunch around `rally`. They keep up with the old cow, but only amble once
+// she has left them.
+pub fn bunch(beast: Animal, rally: Along, shove: Stride, is_led: Bool) -> Stride {
   aside = own_line(beast, rally) - beast.place.x
-  if dares and aside.abs() <= gate_reach { return Stride { y: beast.kind.walk } }
-  if dares {
+  ahead = -balk_distance - beast.place.y
+  pace = if is_led { beast.kind.walk } else { beast.kind.walk / 4 }
+
+  // The timid give way to whoever is in front of them, so the bold end up at the brink.
+  gives_way = not beast.is_bold() and aside * shove.x + ahead * shove.y < 0
+  toward(aside, ahead, min(pace, (aside.abs() + ahead.abs()) / if gives_way { 120 } else { 25 }))
+}
+
+// One that has made up its mind pushes through to the water at `rally`.
+pub fn plunge(beast: Animal, rally: Along) -> Stride {
+  aside = own_line(beast, rally) - beast.place.x
+  if aside.abs() > gate_reach {
     return toward(aside, -balk_distance / 2 - beast.place.y, beast.kind.walk)
   }
 
-  // The more timid an animal is, the farther back it stands.
-  ahead = -balk_distance - beast.threshold * 500 - beast.place.y
-  toward(aside, ahead, min(beast.kind.walk, (aside.abs() + ahead.abs()) / 30))
+  Stride { y: if beast.place.y > -balk_distance { wading_speed } else { beast.kind.walk } }
+}
+
+fn can_see_ramp(beast: Animal) -> Bool { beast.place.y >= river.width - last_stretch }
+
+// Resolve passes back down the column from the old cow, or from those who've nearly made it. So
+// everyone behind a gap loses it together, and gets it back when the gap closes.
+pub fn next_resolve(beast: Animal, animals: [Animal]) -> Size {
+  if beast.state != :swimming or beast.kind == :old_cow or can_see_ramp(beast) {
+    return animal.full_resolve
+  }
+
+  var best = beast.resolve
+  for other in animals {
+    is_ahead = other.state == :swimming and other.place.y > beast.place.y
+    if is_ahead
+        and other.resolve > best
+        and other.place.is_within(following_distance, beast.place) {
+      best = other.resolve
+    }
+  }
+
+  max(best - 1, 0)
+}
+
+// Returns the line that a swimmer tries to keep, or none if it's hesitating or ahead of the trail.
+// Close to the far bank, it makes for the nearest part of the ramp.
+pub fn line_for(beast: Animal, trail: Trail, stream: River) -> Int? {
+  line = trail.aim(beast.place.y).map(x => own_line(beast, x))
+  if not can_see_ramp(beast) {
+    return if beast.is_hesitating() { none } else { line }
+  }
+
+  (line else beast.place.x).clamp(stream.ramp_start + ramp_margin, stream.ramp_end - ramp_margin)
 }
 
 // A swimmer leans into the current to keep its line, and crosses with what strength is left. With
-// no line to keep, it dithers and lets the water take it.
-pub fn swim(beast: Animal, trail: Trail, current: Speed) -> Stride {
+// no line to keep, it turns tail to the water and lets that take it.
+pub fn swim(beast: Animal, line: Int?, current: Speed) -> Stride {
   if beast.is_spent() { return spent_stride }
   speed = beast.kind.swim
-  aim = trail.aim(beast.place.y) else return Stride { y: speed / 2 }
+  aim = line else return Stride { x: speed / 2, y: speed / 2 }
   most_lean = speed * 4 / 5
-  lean = ((own_line(beast, aim) - beast.place.x) / 18 - current).clamp(-most_lean, most_lean)
+  lean = ((aim - beast.place.x) / 18 - current).clamp(-most_lean, most_lean)
   Stride { x: lean, y: (speed * speed - lean * lean).isqrt() }
 }
 

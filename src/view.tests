@@ -51,13 +51,13 @@ test "the arrows or the letters steer the old cow, and space stops her" {
   (column, row) = player.cow_cell()
   player.press(each("\x1b[D", "a"))
   player.wait(10)
-  expect player.cow_cell() == (column - 5, row)
+  expect player.cow_cell() == (column - 6, row)
   player.press(" ")
   player.wait(10)
-  expect player.cow_cell() == (column - 5, row)
+  expect player.cow_cell() == (column - 6, row)
   player.press(each("\x1b[A", "w"))
   player.wait(4)
-  expect player.cow_cell() == (column - 5, row - 1)
+  expect player.cow_cell() == (column - 6, row - 1)
 }
 
 test "slack water shows downstream of a swimmer" {
