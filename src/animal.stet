@@ -8,8 +8,8 @@ pub type Percent = Int where 0 <= it <= 100
 // Bulk is how much cover an animal gives the water right behind it.
 pub table Kind | walk: Speed | swim: Speed | stamina: Stamina | bulk: Percent {
   old_cow      | 600         | 185         | 100_000          | 100
-  adult        | 380         | 170         | 44_000           | 30
-  calf         | 270         | 135         | 24_000           | 5
+  adult        | 400         | 170         | 44_000           | 30
+  calf         | 320         | 135         | 24_000           | 5
 }
 
 pub const full_resolve = 30

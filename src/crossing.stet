@@ -69,4 +69,5 @@ pub fn Crossing.tick(edit self) {
   @animals = List.filled_by(@animals.size, index => @next_for(index))
   if @cow().state is :swimming { @trail.record(cow_was_at, @cow().place) }
   @ticks += 1
+  if @ticks % river.ticks_per_rise == 0 { @stream.rise() }
 }

@@ -25,7 +25,7 @@ test "she's swept past the ramp unless she starts upstream of it" {
 test "she can hold her place in the water until she's spent" {
   var crossing = Crossing.new(river.mara, 1)
   crossing.steer(:up)
-  crossing.run(30)
+  crossing.run(20)  // Midstream would be too fast for her.
   crossing.hold()
   place = crossing.cow().place
   crossing.run(200)
@@ -73,4 +73,12 @@ test "a column that meets the cliff follows it down to the ramp, and then the cr
   crossing.run(600)
   expect crossing.is_over()
   expect herd.tally(crossing.animals).landed > river.mara.adults * 9 / 10
+}
+
+test "the river rises until it crests" {
+  var crossing = Crossing.new(River { ..river.mara, adults: 0, calves: 0 }, 1)
+  crossing.run(100)
+  expect crossing.stream.midstream_current == river.mara.midstream_current + 5
+  crossing.run(3000)
+  expect crossing.stream.midstream_current == river.mara.crest
 }

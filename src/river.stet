@@ -18,7 +18,10 @@ pub type Speed = Int where 0 <= it <= 1000
 type Headcount = Int where 0 <= it <= 200
 
 pub data River {
+  name: Text,
   midstream_current: Speed,
+  // The most that `midstream_current` rises to.
+  crest: Speed,
   // The ramp is the only way up the far bank. Above it is a cliff, and below it are mud flats.
   ramp_start: Along,
   ramp_end: Along,
@@ -28,13 +31,48 @@ pub data River {
   calves: Headcount,
 }
 
+pub const sand = River {
+  name: "Sand River",
+  midstream_current: 165,
+  crest: 215,
+  ramp_start: 40_000,
+  ramp_end: 52_000,
+  sight: 9000,
+  adults: 87,
+  calves: 12,
+}
+
+// Dust shortens their sight, and the ramp is a long walk upstream.
+pub const grumeti = River {
+  name: "Grumeti",
+  midstream_current: 195,
+  crest: 255,
+  ramp_start: 28_000,
+  ramp_end: 37_000,
+  sight: 7500,
+  adults: 75,
+  calves: 14,
+}
+
 pub const mara = River {
-  midstream_current: 230,
+  name: "Mara",
+  midstream_current: 225,
+  crest: 295,
   ramp_start: 38_000,
   ramp_end: 48_000,
   sight: 9000,
   adults: 83,
   calves: 16,
+}
+
+// The rivers of the migration, from the easiest.
+pub const route = [sand, grumeti, mara]
+
+// The river rises a little this often, so that waiting for stragglers has a price.
+pub const ticks_per_rise = 20
+
+pub fn River.rise(edit self) {
+  if @midstream_current < @crest { @midstream_current += 1 }
 }
 
 pub fn Place.is_in_water(self) -> Bool { 0 <= @y < width }

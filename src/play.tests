@@ -1,0 +1,94 @@
+// Whole crossings, led by a scripted player, to check that leading well is what pays.
+import ./crossing { Crossing }
+import ./heading { Arrow }
+import ./river { River }
+
+// The defaults are a good way to lead.
+data Plan {
+  // How far upstream of the ramp she goes in.
+  slant: Int = 22_000,
+  gathering_ticks: Int = 150,
+  waits_for_followers: Bool = true,
+  // How long she stops for a third of the way over.
+  hesitation_ticks: Int = 0,
+}
+
+fn point(edit crossing: Crossing, arrows: [Arrow]) {
+  crossing.hold()
+  for arrow in arrows { crossing.steer(arrow) }
+}
+
+fn is_alone(crossing: Crossing) -> Bool {
+  cow = crossing.cow()
+  not crossing.animals.any(
+    beast => beast.kind == :adult
+      and beast.state == :swimming
+      and beast.place.is_within(4500, cow.place)
+  )
+}
+
+fn lead(stream: River, seed: Int, plan: Plan) -> Crossing {
+  var crossing = Crossing.new(stream, seed), hesitation = plan.hesitation_ticks
+  entry = stream.ramp_start + 2000 - plan.slant
+  point(edit crossing, [:left])
+  while crossing.cow().place.x > entry { crossing.tick() }
+
+  crossing.hold()
+  for _ in 0..plan.gathering_ticks { crossing.tick() }
+
+  while not crossing.is_over() {
+    place = crossing.cow().place
+    off_line = place.x - entry - plan.slant * place.y / river.width
+    if place.y >= river.width / 3 and hesitation > 0 {
+      hesitation -= 1
+      crossing.hold()
+    } else if plan.waits_for_followers and 1500 < place.y < 20_000 and is_alone(crossing) {
+      crossing.hold()
+    } else if place.y > 0 and off_line > 0 {
+      point(edit crossing, [:up, :left])
+    } else if place.y > 0 and off_line < -1000 {
+      point(edit crossing, [:up, :right])
+    } else {
+      point(edit crossing, [:up])
+    }
+
+    crossing.tick()
+  }
+
+  crossing
+}
+
+// The share of calves that reach the ramp, over three herds.
+fn percent_saved(stream: River, plan: Plan) -> Int {
+  landed = [1, 2, 3].sum(
+    seed => lead(stream, seed, plan).animals
+      .count(beast => beast.kind == :calf and beast.state == :landed)
+  )
+  100 * landed / (3 * stream.calves)
+}
+
+test "a dense, slanting column gets most calves over every river" {
+  expect percent_saved(each(river.route), Plan {}) >= 80
+}
+
+test "a column that goes straight across loses most calves" {
+  expect percent_saved(river.mara, Plan { slant: 0 }) < 50
+}
+
+test "a thin column, from a herd that hadn't bunched, loses most calves" {
+  expect percent_saved(river.mara, Plan { gathering_ticks: 0 }) < 50
+}
+
+test "a leader who leaves a gap behind her loses calves" {
+  // On a straighter line the current holds her back, and no gap opens.
+  expect percent_saved(river.mara, Plan { slant: 28_000 }) >= 80
+  expect percent_saved(river.mara, Plan { slant: 28_000, waits_for_followers: false }) <= 50
+}
+
+test "a leader who hesitates loses calves" {
+  expect percent_saved(river.mara, Plan { hesitation_ticks: 100 }) <= 60
+}
+
+test "calves with too few adults to shelter them are swept away" {
+  expect percent_saved(River { ..river.mara, adults: 12 }, Plan {}) <= 20
+}
