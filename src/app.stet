@@ -2,6 +2,49 @@
 import ./crossing { Crossing }
 import ./river
 
-pub data App { crossing: Crossing }
+type Stage = Int where 0 <= it < river.route.size
 
-pub fn App.new(seed: Int) -> App { App { crossing: Crossing.new(river.mara, seed) } }
+pub type App {
+  // The seed of the herd.
+  pub readonly seed: u32,
+  // Which of the rivers the herd has come to.
+  pub readonly stage: Stage,
+  pub crossing: Crossing,
+}
+
+fn at_stage(stage: Stage, seed: u32) -> App {
+  App { seed, stage, crossing: Crossing.new(river.route[stage], seed) }
+}
+
+pub fn App.new(seed: u32) -> App { at_stage(0, seed) }
+
+pub fn App.retry(edit self) { self = at_stage(@stage, @seed) }
+
+// After the last river, the migration starts again with a new herd.
+pub fn App.move_on(edit self) {
+  self = if @stage + 1 < river.route.size {
+    at_stage(@stage + 1, @seed)
+  } else {
+    at_stage(0, @seed +% 1)
+  }
+}
+
+test "moving on visits each river, and then brings a new herd" {
+  var app = App.new(7)
+  for name in ["Sand River", "Grumeti", "Mara"] {
+    expect app.crossing.stream.name == name and app.seed == 7
+    app.move_on()
+  }
+
+  expect app == App.new(8)
+}
+
+test "a retry is the same herd at the same river, before it rose" {
+  var app = App.new(7)
+  app.move_on()
+  start = app
+  for _ in 0..50 { app.crossing.tick() }
+
+  app.retry()
+  expect app == start
+}

@@ -34,7 +34,7 @@ fn run_on_screen(edit app: App) -> ui.Ending {
 
 fn main() -> u8 {
   options = cli.read<Options>("breakwater") catch e { return cli.report(e) }
-  var app = App.new(options.seed else Random.below(10_000))
+  var app = App.new(options.seed else u32(Random.below(10_000)))
   ending = run_on_screen(edit app) catch e {
     return io.report(1, "breakwater: can't use the terminal: {e}")
   }

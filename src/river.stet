@@ -15,7 +15,9 @@ pub data Place { x: Along, y: Across }
 
 pub type Speed = Int where 0 <= it <= 1000
 
-type Headcount = Int where 0 <= it <= 200
+pub const max_calves = 16
+type AdultCount = Int where 0 <= it <= 200
+type CalfCount = Int where 0 <= it <= max_calves
 
 pub data River {
   name: Text,
@@ -27,8 +29,8 @@ pub data River {
   ramp_end: Along,
   // How far an animal can see.
   sight: Along,
-  adults: Headcount,
-  calves: Headcount,
+  adults: AdultCount,
+  calves: CalfCount,
 }
 
 pub const sand = River {

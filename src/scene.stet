@@ -117,15 +117,16 @@ fn prominence(beast: Animal) -> Int {
   }
 }
 
+pub const calf_style = Style { color: :rgb(255, 214, 70), bold: true }
+pub const swept_style = Style { color: :rgb(255, 110, 96), bold: true }
+
 fn style_of(beast: Animal) -> Style {
-  if beast.state is :swept or (beast.state is :swimming and beast.is_spent()) {
-    return Style { color: :rgb(255, 110, 96), bold: true }
-  }
+  if beast.state is :swept or (beast.state is :swimming and beast.is_spent()) { return swept_style }
 
   match beast.kind {
     :old_cow => Style { color: :rgb(255, 255, 255), bold: true }
     :adult => Style { color: :rgb(206, 200, 192), bold: glyph_of(beast) == "M" }
-    :calf => Style { color: :rgb(255, 214, 70), bold: true }
+    :calf => calf_style
   }
 }
 

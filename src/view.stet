@@ -2,6 +2,7 @@
 import extra/term_ui as ui
 import extra/tui { Key }
 import ./app { App }
+import ./cards
 import ./crossing { Crossing }
 import ./heading { Arrow }
 import ./herd
@@ -23,9 +24,12 @@ pub fn show(edit app: App) {
     "The Living Breakwater  {app.crossing.heading.symbol()}  waiting {tally.waiting}  swimming {tally.swimming}  landed {tally.landed}  swept {tally.swept}"
   )
   ui.canvas(height: :fixed(scene.rows), (edit frame) => scene.paint(edit frame, app.crossing))
+  if app.crossing.is_over() { ui.overlay(:center, () => cards.result(app.crossing)) }
   play(edit app.crossing)
+  if ui.is_pressed(:char('r')) { app.retry() }
+  if ui.is_pressed(:char('n')) { app.move_on() }
   if ui.is_pressed(:char('q')) { ui.quit() }
-  ui.label("arrows steer  space hold  q quit")
+  ui.label("arrows steer  space hold  r retry  n next river  q quit")
 }
 
 fn play(edit crossing: Crossing) {

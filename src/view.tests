@@ -67,3 +67,28 @@ test "slack water shows downstream of a swimmer" {
   player.wait(12)
   expect player.screen().contains("@..")
 }
+
+test "the result shows who reached the ramp and who washed up, and r starts again" {
+  var player = Player.new()
+  player.wait(100)
+  player.press("w")
+  while not player.app.crossing.is_over() {
+    expect not player.screen().contains("reached the ramp")
+    player.wait(10)
+  }
+
+  // She went in below the ramp, so nobody could reach it.
+  expect player.screen().contains("The river won.")
+  expect player.screen()
+    .contains("Calves                   0                       12                  0")
+  expect player.screen().contains("Washed up: Amani ")
+    and not player.screen().contains("At the ramp")
+  player.press("r")
+  expect player.app == App.new(1)
+}
+
+test "n goes on to the next river" {
+  var player = Player.new()
+  player.press("n")
+  expect player.app.crossing.stream == river.grumeti
+}

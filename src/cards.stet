@@ -1,0 +1,44 @@
+// The panels that are laid over the river.
+import extra/term_ui as ui
+import extra/tui { Run, Style }
+import ./animal { Kind, State }
+import ./crossing { Crossing }
+import ./outcome
+import ./scene
+
+const card_width = 76
+
+table kind_title(kind: Kind) -> Str {
+  :old_cow => "Old cow"
+  :adult   => "Adults"
+  :calf    => "Calves"
+}
+
+fn table_row(title: Str, landed: Str, swept: Str, waiting: Str) -> Text {
+  "{title.pad_end(8)}{landed.pad_start(18)}{swept.pad_start(25)}{waiting.pad_start(19)}"
+}
+
+fn roll_call(crossing: Crossing, state: State, title: Str, style: Style) {
+  names = outcome.calves_in(state, crossing.animals, crossing.stream)
+  if names.is_empty() { return }
+  ui.styled_text([Run { text: "{title}: ", style }, Run { text: names.join(", ") }])
+}
+
+pub fn result(crossing: Crossing) {
+  rating = outcome.rate(crossing.animals)
+  ui.panel("{rating.stars} {rating.verdict}", width: :fixed(card_width), padding: (1, 0), () => {
+    ui.label(
+      table_row("", "reached the ramp", "washed up farther down", "left on the bank"),
+      style: Style { dim: true },
+    )
+    for kind in Kind.all {
+      tally = outcome.tally_of(crossing.animals, kind)
+      ui.label(table_row(kind_title(kind), "{tally.landed}", "{tally.swept}", "{tally.waiting}"))
+    }
+
+    ui.separator()
+    roll_call(crossing, :landed, "At the ramp", scene.calf_style)
+    roll_call(crossing, :swept, "Washed up", scene.swept_style)
+    roll_call(crossing, :waiting, "Left behind", Style { bold: true })
+  })
+}

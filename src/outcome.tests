@@ -1,0 +1,29 @@
+import ./river { Place }
+
+fn calf(state: State, x: river.Along = 0) -> Animal {
+  Animal { kind: :calf, threshold: 3, place: Place { x, y: river.width }, stamina: 0, state }
+}
+
+fn rating(landed: Size, swept: Size, waiting: Size = 0) -> Rating {
+  rate(
+    List.filled(landed, calf(:landed))
+      + List.filled(swept, calf(:swept))
+      + List.filled(waiting, calf(:waiting))
+  )
+}
+
+test "the rating goes by the share of calves that reached the ramp" {
+  expect rating(12, 0) == :none_lost
+  expect rating(11, 0, waiting: 1) == :most_saved and rating(9, 3) == :most_saved
+  expect rating(8, 4) == :some_saved and rating(4, 8) == :some_saved
+  expect rating(3, 9) == :few_saved and rating(0, 1, waiting: 11) == :few_saved
+  expect rating(0, 0, waiting: 12) == :never_started
+}
+
+test "each calf keeps its name, and one that washed up has its distance" {
+  adult = Animal { ..calf(:swept), kind: :adult }
+  animals = [adult, calf(:landed), calf(:swept, river.mara.ramp_end + 11_500), calf(:landed)]
+  expect calves_in(:landed, animals, river.mara) == ["Amani", "Chui"]
+  expect calves_in(:swept, animals, river.mara) == ["Bahati 12m"]
+  expect calves_in(:waiting, animals, river.mara).is_empty()
+}
