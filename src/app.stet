@@ -10,13 +10,15 @@ pub type App {
   // Which of the rivers the herd has come to.
   pub readonly stage: Stage,
   pub crossing: Crossing,
+  // The help is shown for as long as the game is paused.
+  pub is_paused: Bool = false,
 }
 
 fn at_stage(stage: Stage, seed: u32) -> App {
   App { seed, stage, crossing: Crossing.new(river.route[stage], seed) }
 }
 
-pub fn App.new(seed: u32) -> App { at_stage(0, seed) }
+pub fn App.new(seed: u32) -> App { App { ..at_stage(0, seed), is_paused: true } }
 
 pub fn App.retry(edit self) { self = at_stage(@stage, @seed) }
 
@@ -36,7 +38,7 @@ test "moving on visits each river, and then brings a new herd" {
     app.move_on()
   }
 
-  expect app == App.new(8)
+  expect app == at_stage(0, 8)
 }
 
 test "a retry is the same herd at the same river, before it rose" {

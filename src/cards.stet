@@ -42,3 +42,24 @@ pub fn result(crossing: Crossing) {
     roll_call(crossing, :waiting, "Left behind", Style { bold: true })
   })
 }
+
+fn legend(glyph: Str, style: Style, meaning: Str) {
+  ui.styled_text([Run { text: glyph.pad_end(5), style }, Run { text: meaning }])
+}
+
+pub fn help() {
+  bold = Style { bold: true }
+  ui.panel("The Living Breakwater", width: :fixed(card_width), padding: (1, 0), () => {
+    ui.text(
+      "Lead the herd to the ramp (^). Calves can't cross open water, but they can cross behind a dense, slanting column of adults."
+    )
+    ui.separator()
+    legend("@", bold, "You. Each arrow swings her toward it, and space holds her still.")
+    legend("M m", bold, "Adults, bold and timid. Each goes in when it sees enough others go.")
+    legend("o", scene.calf_style, "Calves. They turn red when they're spent, and miss the ramp.")
+    legend("...", Style { color: :cyan }, "Slack water, just downstream of the swimmers.")
+    legend("?", bold, "A swimmer with nobody to follow. It hesitates, and drifts.")
+    ui.separator()
+    ui.label("Press Enter to play.", style: bold, align: :center)
+  })
+}

@@ -1,6 +1,8 @@
 // What the screen shows, and what each key does.
 import extra/term_ui as ui
-import extra/tui { Key }
+import extra/tui { Key, Style }
+import ./advice
+import ./animal { Kind }
 import ./app { App }
 import ./cards
 import ./crossing { Crossing }
@@ -16,20 +18,79 @@ table keys_for(arrow: Arrow) -> [Key; 2] {
   :right => [:right, :char('d')]
 }
 
+// The scene has a line of status above it, and lines of advice and keys below.
+const screen_rows = scene.rows + 3
+const gauge_cells = 8
+
 // This runs again after every key or timer, so change the state only inside a handler, such as
 // `if ui.is_pressed(…)` or `if ui.every(…)`.
 pub fn show(edit app: App) {
-  tally = herd.tally(app.crossing.animals)
-  ui.label(
-    "The Living Breakwater  {app.crossing.heading.symbol()}  waiting {tally.waiting}  swimming {tally.swimming}  landed {tally.landed}  swept {tally.swept}"
-  )
-  ui.canvas(height: :fixed(scene.rows), (edit frame) => scene.paint(edit frame, app.crossing))
-  if app.crossing.is_over() { ui.overlay(:center, () => cards.result(app.crossing)) }
-  play(edit app.crossing)
-  if ui.is_pressed(:char('r')) { app.retry() }
-  if ui.is_pressed(:char('n')) { app.move_on() }
   if ui.is_pressed(:char('q')) { ui.quit() }
-  ui.label("arrows steer  space hold  r retry  n next river  q quit")
+  ui.with_size((columns, rows) => {
+    if columns < scene.columns or rows < screen_rows {
+      ui.text(
+        "Paused. The Living Breakwater needs a window of {scene.columns} by {screen_rows}. Press q to quit."
+      )
+      return
+    }
+
+    margins = ((columns - scene.columns) / 2, (rows - screen_rows) / 2)
+    ui.column(padding: margins, () => draw(app))
+    if ui.is_pressed(:char('r')) { app.retry() }
+    if ui.is_pressed(:char('n')) { app.move_on() }
+    if not app.is_paused {
+      play(edit app.crossing)
+      if ui.is_pressed(:char('p')) or ui.is_pressed(:char('?')) { app.is_paused = true }
+    } else if [Key.enter, :char(' '), :char('p'), :char('?')].any(key => ui.is_pressed(key)) {
+      app.is_paused = false
+    }
+  })
+}
+
+fn draw(app: App) {
+  status_line(app.crossing)
+  ui.canvas(
+    width: :fixed(scene.columns),
+    height: :fixed(scene.rows),
+    (edit frame) => scene.paint(edit frame, app.crossing),
+  )
+  tip = advice.advise(app.crossing)
+  ui.label(tip.words, style: Style {
+    color: if tip.is_urgent { :yellow } else { :usual },
+    bold: tip.is_urgent,
+  })
+
+  ui.label(
+    "arrows steer  space hold  p help  r retry  n next river  q quit  herd {app.seed}",
+    style: Style { dim: true },
+  )
+  if app.is_paused {
+    ui.overlay(:center, () => cards.help())
+  } else if app.crossing.is_over() {
+    ui.overlay(:center, () => cards.result(app.crossing))
+  }
+}
+
+fn status_line(crossing: Crossing) {
+  tally = herd.tally(crossing.animals)
+  meters_a_second = F64(crossing.stream.midstream_current) / 1000.0 / river.tick.float_seconds()
+  full_cells = (crossing.cow().stamina * gauge_cells).ceil_div(Kind.old_cow.stamina)
+  gauge = "█".repeat(full_cells) + "░".repeat(gauge_cells - full_cells)
+  ui.row(width: :fixed(scene.columns), () => {
+    ui.label("{crossing.stream.name} {meters_a_second.to_fixed(2)} m/s", style: Style {
+      color: :cyan,
+      bold: true,
+    })
+
+    ui.spacer()
+    ui.label("{tally.waiting} waiting  {tally.swimming} swimming  {tally.landed} landed  ")
+    ui.label(
+      "{tally.swept} swept",
+      style: if tally.swept > 0 { scene.swept_style } else { Style {} },
+    )
+    ui.spacer()
+    ui.label("@ {crossing.heading.symbol()} {gauge}", style: Style { bold: true })
+  })
 }
 
 fn play(edit crossing: Crossing) {

@@ -2,9 +2,16 @@
 
 type Player { app: App, session: ui.Session }
 
-fn Player.new() -> Player {
-  var player = Player { app: App.new(1), session: ui.Session.new((80, 24)) }
+fn Player.at_start(size: (Int, Int) = (80, 24)) -> Player {
+  var player = Player { app: App.new(1), session: ui.Session.new(size) }
   _ = player.screen()
+  player
+}
+
+// Returns a player who has closed the help.
+fn Player.new() -> Player {
+  var player = Player.at_start()
+  player.press("\r")
   player
 }
 
@@ -21,7 +28,7 @@ fn Player.wait(edit self, ticks: Int) {
 
 test "the screen shows the ramp in the cliff, and the keys" {
   var player = Player.new()
-  expect player.screen().contains("##^^^^^^^^^^")
+  expect player.screen().contains("##^^^^^^^^^^^^")
   expect player.screen().contains("quit")
 }
 
@@ -84,11 +91,56 @@ test "the result shows who reached the ramp and who washed up, and r starts agai
   expect player.screen().contains("Washed up: Amani ")
     and not player.screen().contains("At the ramp")
   player.press("r")
-  expect player.app == App.new(1)
+  expect player.app.crossing == App.new(1).crossing
 }
 
 test "n goes on to the next river" {
   var player = Player.new()
   player.press("n")
   expect player.app.crossing.stream == river.grumeti
+}
+
+test "nothing moves while the help is up, at the start or after p" {
+  var player = Player.at_start()
+  player.wait(5)
+  expect player.screen().contains("Press Enter to play.") and player.app.crossing.ticks == 0
+  player.press("\r")
+  player.wait(5)
+  player.press("p")
+  player.wait(5)
+  expect player.screen().contains("Press Enter to play.") and player.app.crossing.ticks == 5
+}
+
+test "a window that's too small pauses the game, and q still quits" {
+  var player = Player.new()
+  player.session.resize(each((79, 24), (80, 23)))
+  expect player.screen().contains("needs a window of 80 by 24")
+  player.wait(5)
+  expect player.app.crossing.ticks == 0
+  player.press("q")
+  expect player.session.has_quit()
+}
+
+test "a screen of any size can be drawn" (columns: u8, rows: u8) {
+  var player = Player.at_start((Int(columns), Int(rows)))
+  player.press("\r")
+  player.wait(1)
+}
+
+test "the status line counts the whole herd all through a crossing" {
+  var player = Player.new()
+  player.press("a")
+  player.wait(40)
+  player.press(" ")
+  player.wait(100)
+  player.press("w")
+  while not player.app.crossing.is_over() {
+    player.wait(10)
+    counts = ["waiting", "swimming", "landed", "swept"].map(name => {
+      count = player.app.crossing.animals.count(beast => beast.state.name == name)
+      "{count} {name}"
+    })
+
+    expect player.screen().lines()[0].contains(" {counts.join("  ")} ")
+  }
 }
