@@ -12,6 +12,8 @@ pub table Kind | walk: Speed | swim: Speed | stamina: Stamina | bulk: Percent {
   calf         | 320         | 135         | 24_000           | 5
 }
 
+const cliff_top = river.width + 2000
+
 pub const full_resolve = 30
 
 pub type State = waiting | swimming | landed | swept
@@ -66,7 +68,9 @@ pub fn Animal.moved(self, stride: Stride, current: Speed, dares: Bool, stream: R
       Animal { ..self, place: Place { x, y: 0 }, state: :swimming }
     }
     :swimming => @swum_to(Place { x, y }, effort(stride, current), stream)
-    :landed | :swept => Animal { ..self, place: Place { x, y: max(y, river.width) } }
+    // Nobody is jostled back over the cliff, or from the mud flats onto the ramp.
+    :landed => Animal { ..self, place: Place { x, y: max(y, min(@place.y, cliff_top)) } }
+    :swept => Animal { ..self, place: Place { x: max(x, stream.ramp_end), y: max(y, river.width) } }
   }
 }
 

@@ -54,3 +54,10 @@ test "qualms fade only while an animal dares, and it stays out until they're gon
   expect doubter.moved(ahead, 0, false, river.mara) == doubter
   expect doubter.moved(ahead, 0, true, river.mara) == Animal { ..doubter, qualms: 0 }
 }
+
+test "one that washed up can't be jostled onto the ramp, nor one that landed off the cliff" {
+  washed_up = Animal { ..swimmer(river.mara.ramp_end, river.width), state: :swept }
+  expect washed_up.moved(Stride { x: -100, y: -100 }, 0, true, river.mara) == washed_up
+  grazing = Animal { ..swimmer(1000, cliff_top), state: :landed }
+  expect grazing.moved(Stride { y: -100 }, 0, true, river.mara) == grazing
+}
