@@ -1,6 +1,5 @@
 // A line of coaching for whatever is happening now.
 import ./crossing { Crossing }
-import ./herd
 
 pub table Advice | words: Str                                     | is_urgent: Bool {
   go_upstream    | "The current runs to the right, so walk the herd well upstream of the ramp (←)." | false
@@ -33,7 +32,7 @@ fn on_bank(crossing: Crossing) -> Advice {
 fn in_water(crossing: Crossing) -> Advice {
   cow = crossing.cow()
   if cow.is_spent() { return :spent }
-  if herd.tally(crossing.animals).waiting == crossing.animals.size - 1 {
+  if crossing.tally().waiting == crossing.animals.size - 1 {
     return if cow.place.y < shallows { :draw_them_in } else { :go_back }
   }
 

@@ -47,6 +47,15 @@ pub fn Animal.is_hesitating(self) -> Bool { @state == :swimming and @resolve == 
 
 pub fn Animal.is_out(self) -> Bool { @state is :landed | :swept }
 
+pub spec fn Animal.is_where_it_says(self, ramp_end: Int) -> Bool {
+  match @state {
+    :waiting => @place.y < 0
+    :swimming => 0 <= @place.y < river.width
+    :landed => @place.y >= river.width
+    :swept => @place.y >= river.width and @place.x >= ramp_end
+  }
+}
+
 // The ramp takes strength to climb, while the mud flats below it catch anyone.
 fn Animal.can_climb_out(self, x: Int, stream: River) -> Bool {
   x >= stream.ramp_end or (x >= stream.ramp_start and not @is_spent())

@@ -15,6 +15,10 @@ pub type Crossing {
   pub readonly trail: Trail = Trail.new(),
   pub readonly ticks: Size = 0,
 }
+  claim @animals.size == 1 + @stream.adults + @stream.calves
+  claim every beast in @animals { beast.is_where_it_says(@stream.ramp_end) }
+  // Only the old cow would go with nobody to follow.
+  claim every index in 1..@animals.size { @animals[index].threshold >= 1 }
 
 pub fn Crossing.new(stream: River, seed: Int) -> Crossing {
   Crossing { stream, animals: herd.gather(stream, seed) }
@@ -22,12 +26,20 @@ pub fn Crossing.new(stream: River, seed: Int) -> Crossing {
 
 pub fn Crossing.cow(self) -> Animal { @animals[0] }
 
+pub fn Crossing.tally(self) -> herd.Tally {
+  // Nobody is lost or counted twice.
+  claim result.waiting + result.swimming + result.landed + result.swept
+    == 1 + @stream.adults + @stream.calves
+
+  herd.tally(@animals)
+}
+
 pub fn Crossing.current_at(self, place: Place) -> Speed {
   shelter.current_at(@animals, place, @stream)
 }
 
 // Whoever is still waiting by then has nobody left to follow.
-pub fn Crossing.is_over(self) -> Bool { @cow().is_out() and herd.tally(@animals).swimming == 0 }
+pub fn Crossing.is_over(self) -> Bool { @cow().is_out() and @tally().swimming == 0 }
 
 pub fn Crossing.steer(edit self, arrow: Arrow) { @heading = @heading.turned(arrow) }
 
@@ -55,7 +67,28 @@ fn Crossing.stride(self, index: Size, current: Speed, dares: Bool) -> Stride {
   wish.plus(shove)
 }
 
+// What may become of one animal in a tick.
+spec fn is_lawful_step(before: Animal, after: Animal, animals: [Animal], stream: River) -> Bool {
+  is_same_animal = after.kind == before.kind and after.threshold == before.threshold
+  has_seen_enough = herd.seen_to_have_gone(animals, before.place, stream.sight) >= before.threshold
+  is_same_animal and match (before.state, after.state) {
+    (:waiting, :waiting) | (:swimming, :swimming) | (:landed, :landed) | (:swept, :swept) => true
+    (:waiting, :swimming) => has_seen_enough
+    (:swimming, :waiting) => before.kind == :old_cow
+    (:swimming, :landed) => stream.ramp_start <= after.place.x < stream.ramp_end
+    (:swimming, :swept) => after.place.x >= stream.ramp_end
+    else => false
+  }
+}
+
 fn Crossing.next_for(self, index: Size) -> Animal {
+  require index < @animals.size
+  claim is_lawful_step(@animals[index], result, @animals, @stream)
+  claim result.is_where_it_says(@stream.ramp_end)
+  claim if index == 0 and @animals[0].state == :waiting and @heading.across <= 0 {
+    result.state == :waiting
+  }
+
   beast = @animals[index]
   current = @current_at(beast.place)
   dares = herd.dares(beast, @animals, @stream)
@@ -65,6 +98,20 @@ fn Crossing.next_for(self, index: Size) -> Animal {
 
 // Every animal acts on what it saw before the tick, so their order in the herd gives no advantage.
 pub fn Crossing.tick(edit self) {
+  claim @stream.adults == old @stream.adults and @stream.calves == old @stream.calves
+  claim every index in 0..@animals.size {
+    is_lawful_step((old @animals)[index], @animals[index], old @animals, old @stream)
+  }
+
+  // Nobody goes before the old cow, and she doesn't go unless she's steered in.
+  claim if (old @animals).all(beast => beast.state == :waiting) {
+    every index in 1..@animals.size { @animals[index].state == :waiting }
+  }
+
+  claim if (old @animals)[0].state == :waiting and @heading.across <= 0 {
+    @animals[0].state == :waiting
+  }
+
   cow_was_at = @cow().place
   @animals = List.filled_by(@animals.size, index => @next_for(index))
   if @cow().state is :swimming { @trail.record(cow_was_at, @cow().place) }

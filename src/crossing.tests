@@ -45,7 +45,7 @@ test "her plunge draws in the boldest, and they embolden the rest" {
   var crossing = Crossing.new(river.mara, each(1..4))
   crossing.run(150)
   crossing.steer(:up)
-  while herd.tally(crossing.animals).swimming < 2 { crossing.tick() }
+  while crossing.tally().swimming < 2 { crossing.tick() }
 
   expect crossing.animals.all(beast => beast.state == :waiting or beast.threshold <= 1)
   crossing.run(400)
@@ -59,7 +59,7 @@ test "a plunge that nobody sees draws nobody in" {
   crossing.animals[0].place.x = 1000
   crossing.steer(:up)
   crossing.run(400)
-  expect herd.tally(crossing.animals).waiting == crossing.animals.size - 1
+  expect crossing.tally().waiting == crossing.animals.size - 1
 }
 
 test "a column that meets the cliff follows it down to the ramp, and then the crossing is over" {
@@ -72,7 +72,7 @@ test "a column that meets the cliff follows it down to the ramp, and then the cr
   crossing.steer(:up)
   crossing.run(600)
   expect crossing.is_over()
-  expect herd.tally(crossing.animals).landed > river.mara.adults * 9 / 10
+  expect crossing.tally().landed > river.mara.adults * 9 / 10
 }
 
 test "the river rises until it crests" {

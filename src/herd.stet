@@ -15,6 +15,10 @@ fn scatter(kind: Kind, threshold: Size, edit rng: random.Rng) -> Animal {
 
 // Returns a herd that's grazing along the near bank. The old cow comes first.
 pub fn gather(stream: River, seed: Int) -> List<Animal> {
+  claim result.size == 1 + stream.adults + stream.calves
+  claim every beast in result { beast.state == :waiting and beast.place.y < 0 }
+  claim every index in 1..result.size { result[index].threshold >= 1 }
+
   var rng = random.new(seed)
   start = Place { x: 52_000, y: -1000 }
   var animals: List<Animal> = [
@@ -32,7 +36,21 @@ pub fn gather(stream: River, seed: Int) -> List<Animal> {
   animals
 }
 
+// The spec's "visible neighbors that have gone", worded apart from the code.
+pub spec fn seen_to_have_gone(animals: [Animal], place: Place, sight: Int) -> Int {
+  animals.count(
+    other => other.state is :swimming | :landed | :swept
+      and squared_distance(place, other.place) <= sight * sight
+  )
+}
+
+spec fn squared_distance(a: Place, b: Place) -> Int {
+  (b.x - a.x) * (b.x - a.x) + (b.y - a.y) * (b.y - a.y)
+}
+
 pub fn gone_in_sight(animals: [Animal], place: Place, stream: River) -> Size {
+  claim result == seen_to_have_gone(animals, place, stream.sight)
+
   animals.count(other => other.state != :waiting and other.place.is_within(stream.sight, place))
 }
 
@@ -41,6 +59,8 @@ pub fn dares(beast: Animal, animals: [Animal], stream: River) -> Bool {
 }
 
 pub fn tally(animals: [Animal]) -> Tally {
+  claim result.waiting + result.swimming + result.landed + result.swept == animals.size
+
   Tally {
     waiting: animals.count(beast => beast.state == :waiting),
     swimming: animals.count(beast => beast.state == :swimming),

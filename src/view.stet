@@ -7,7 +7,6 @@ import ./app { App }
 import ./cards
 import ./crossing { Crossing }
 import ./heading { Arrow }
-import ./herd
 import ./river
 import ./scene
 
@@ -72,7 +71,7 @@ fn draw(app: App) {
 }
 
 fn status_line(crossing: Crossing) {
-  tally = herd.tally(crossing.animals)
+  tally = crossing.tally()
   meters_a_second = F64(crossing.stream.midstream_current) / 1000.0 / river.tick.float_seconds()
   full_cells = (crossing.cow().stamina * gauge_cells).ceil_div(Kind.old_cow.stamina)
   gauge = "█".repeat(full_cells) + "░".repeat(gauge_cells - full_cells)
