@@ -82,3 +82,19 @@ test "the river rises until it crests" {
   crossing.run(3000)
   expect crossing.stream.midstream_current == river.mara.crest
 }
+
+test "a calf in the lee of adults tires less than one in open water, and only while they're there" {
+  var crossing = Crossing.new(River { ..river.mara, adults: 3, calves: 1 }, 1)
+  for index in 1..=4 {
+    crossing.animals[index].state = :swimming
+    crossing.animals[index].place = Place { x: 20_000 + index * 1000, y: 12_000 }
+  }
+
+  var exposed = copy crossing
+  for index in 1..=3 { exposed.animals[index].place.y = 6000 }
+
+  crossing.tick()
+  exposed.tick()
+  expect crossing.animals[4].stamina > exposed.animals[4].stamina
+  expect crossing.animals[4].place.x < exposed.animals[4].place.x
+}

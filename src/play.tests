@@ -92,3 +92,31 @@ test "a leader who hesitates loses calves" {
 test "calves with too few adults to shelter them are swept away" {
   expect percent_saved(River { ..river.mara, adults: 12 }, Plan {}) <= 20
 }
+
+// A key, and how many ticks pass after it. With no arrow, the key is space.
+data Move { arrow: Arrow?, ticks: Pause }
+type Pause = Int where 0 <= it <= 60
+type RouteIndex = Int where 0 <= it < river.route.size
+
+test "however she's steered, the crossing ends once she goes over, and its result stands" (
+  stage: RouteIndex,
+  seed: u32,
+  moves: [Move; 10],
+) {
+  set_time_limit(120s)
+  var crossing = Crossing.new(river.route[stage], seed)
+  for move in moves {
+    if move.arrow is some(arrow) { crossing.steer(arrow) } else { crossing.hold() }
+    for _ in 0..move.ticks { crossing.tick() }
+  }
+
+  point(edit crossing, [:up])
+  deadline = crossing.ticks + 1500
+  while not crossing.is_over() and crossing.ticks < deadline { crossing.tick() }
+
+  expect crossing.is_over()
+  tally = crossing.tally()
+  for _ in 0..30 { crossing.tick() }
+
+  expect crossing.tally() == tally
+}

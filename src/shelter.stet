@@ -22,13 +22,31 @@ fn wake(beast: Animal, place: Place) -> u8 {
   u8(1 + beast.kind.bulk * nearness / 100)
 }
 
-pub fn cover(animals: [Animal], place: Place) -> Int {
-  animals.sum(beast => Int(wake(beast, place)))
-}
+fn cover(animals: [Animal], place: Place) -> Int { animals.sum(beast => Int(wake(beast, place))) }
 
 // Each added body slows the water less than the last, so it never runs backward.
-pub fn slowed(open: Speed, amount: Int) -> Speed { open * halving_cover / (halving_cover + amount) }
+fn slowed(open: Speed, amount: Int) -> Speed { open * halving_cover / (halving_cover + amount) }
+
+// The spec's "just downstream" of a swimmer, worded apart from the code.
+pub spec fn shelters(beast: Animal, place: Place) -> Bool {
+  beast.state == :swimming
+    and beast.place.x < place.x < beast.place.x + 6000
+    and beast.place.y - 1800 < place.y < beast.place.y + 1800
+}
 
 pub fn current_at(animals: [Animal], place: Place, stream: River) -> Speed {
+  // Running water is slower just downstream of a swimmer, and nowhere else.
+  claim if animals.any(beast => shelters(beast, place)) and stream.open_current(place) > 0 {
+    result < stream.open_current(place)
+  } else {
+    result == stream.open_current(place)
+  }
+
   slowed(stream.open_current(place), cover(animals, place))
+}
+
+// One more body, wherever it is, never makes the water faster.
+pub proof fn company_never_hurts(animals: [Animal], more: [Animal], place: Place, stream: River) {
+  require more.size == animals.size + 1 and more[..animals.size] == animals
+  claim current_at(more, place, stream) <= current_at(animals, place, stream)
 }
