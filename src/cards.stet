@@ -54,7 +54,7 @@ pub fn help() {
       "Lead the herd to the ramp (^). Calves can't cross open water, but they can cross behind a dense, slanting column of adults."
     )
     ui.separator()
-    legend("@", bold, "You. Arrows swing her, space holds her, and the bar is her strength.")
+    legend("@", bold, "You. Arrows swing her, space holds her. The bar is her strength.")
     legend("M m", bold, "Adults, bold and timid. Each goes in when it sees enough others go.")
     legend("o", scene.calf_style, "Calves. They turn red when they're spent, and miss the ramp.")
     legend("...", Style { color: :cyan }, "Slack water, just downstream of the swimmers.")

@@ -14,16 +14,17 @@ pub const rows = (top + river.near_bank_depth) / cell_height
 
 data Cell { glyph: Str, color: Color, background: Color }
 
-// From slack water to a torrent, with a shade for each `shade_step` of speed.
+// From slack water to a torrent, with a shade for each `shade_step` of speed. They're chosen to
+// stay blue, and in order, when a terminal rounds them to 256 colors.
 const water_shades: [Color; 8] = [
-  :rgb(84, 168, 164),
-  :rgb(62, 148, 156),
-  :rgb(44, 126, 146),
-  :rgb(32, 104, 134),
-  :rgb(24, 84, 120),
-  :rgb(19, 68, 106),
-  :rgb(15, 54, 92),
-  :rgb(12, 42, 78),
+  :rgb(40, 160, 164),
+  :rgb(34, 144, 160),
+  :rgb(28, 124, 156),
+  :rgb(22, 102, 144),
+  :rgb(18, 82, 132),
+  :rgb(14, 64, 120),
+  :rgb(10, 46, 104),
+  :rgb(8, 34, 88),
 ]
 
 const shade_step = 28
@@ -40,7 +41,7 @@ fn speckle(column: Int, row: Int) -> Int {
 
 fn grass(grain: Int) -> Cell {
   glyph = if grain < 6 { "\"" } else if grain < 14 { "," } else { " " }
-  Cell { glyph, color: :rgb(84, 122, 54), background: :rgb(44, 76, 34) }
+  Cell { glyph, color: :rgb(84, 122, 54), background: :rgb(28, 80, 22) }
 }
 
 fn dust(grain: Int) -> Cell {
