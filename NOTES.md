@@ -14,3 +14,22 @@
    swept away came out farther down, and neither changes afterward.
 5. How I lead matters: a dense, slanting column gets calves across that a thin or broken one loses.
 6. Once the old cow is out of the river for good, the crossing comes to an end.
+
+## Other rules
+- An animal sees everything within a fixed distance, which is shorter at the Grumeti. Bodies don't
+  block its view.
+- Once its threshold is met, an animal watches a little longer before it goes, and the timid longest.
+- The herd gathers by the old cow, and then where she went in. It only ambles once she has left.
+- Swimmers keep to the line that she took, with the calves just downstream of it.
+- A swimmer hesitates and drifts if it gets ahead of her line, or if a gap has cut it off from her
+  and from the ramp for three seconds. She can mend a gap by swimming into it.
+- Swimming is tiring, and more so in fast water or against it. A spent animal can't climb the ramp,
+  and washes up below it. Nobody drowns: whoever reaches the edge of the screen washes up there.
+- Holding her place costs the old cow strength, and she still drifts in water that's faster than
+  she can swim.
+- Only the old cow can return to the near bank. She gets no strength back there.
+- The river rises slowly from the start of a crossing, up to a limit.
+- A crossing is over when the old cow has landed or washed up, and nobody is swimming.
+- The rating counts calves at the ramp: three stars for all, two for three quarters, one for a third.
+- Any river can be skipped. After the third, the first comes again with the next herd. Nothing is saved.
+- The game pauses while the window is smaller than 80 by 24.
