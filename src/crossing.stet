@@ -19,8 +19,18 @@ pub type Crossing {
   claim every beast in @animals { beast.is_where_it_says(@stream.ramp_end) }
   // Only the old cow would go with nobody to follow.
   claim every index in 1..@animals.size { @animals[index].threshold >= 1 }
+  // These two bind any method that's added later, as well as `tick`.
+  claim every method { @stream.is_same_river(old @stream) }
+  claim every method {
+    every index in 0..@animals.size {
+      is_lawful_step((old @animals)[index], @animals[index], old @animals, old @stream)
+    }
+  }
 
 pub fn Crossing.new(stream: River, seed: Int) -> Crossing {
+  claim result.stream == stream and result.heading == Heading {} and result.ticks == 0
+  claim every beast in result.animals { beast.state == :waiting }
+
   Crossing { stream, animals: herd.gather(stream, seed) }
 }
 
@@ -41,9 +51,17 @@ pub fn Crossing.current_at(self, place: Place) -> Speed {
 // Whoever is still waiting by then has nobody left to follow.
 pub fn Crossing.is_over(self) -> Bool { @cow().is_out() and @tally().swimming == 0 }
 
-pub fn Crossing.steer(edit self, arrow: Arrow) { @heading = @heading.turned(arrow) }
+pub fn Crossing.steer(edit self, arrow: Arrow) {
+  claim self == Crossing { ..old self, heading: (old @heading).turned(arrow) }
 
-pub fn Crossing.hold(edit self) { @heading = Heading {} }
+  @heading = @heading.turned(arrow)
+}
+
+pub fn Crossing.hold(edit self) {
+  claim self == Crossing { ..old self, heading: Heading {} }
+
+  @heading = Heading {}
+}
 
 // The herd gathers by the old cow while she's on the bank, and then where she went in.
 fn Crossing.rally(self) -> Along {
@@ -98,10 +116,13 @@ fn Crossing.next_for(self, index: Size) -> Animal {
 
 // Every animal acts on what it saw before the tick, so their order in the herd gives no advantage.
 pub fn Crossing.tick(edit self) {
-  claim @stream.adults == old @stream.adults and @stream.calves == old @stream.calves
-  claim every index in 0..@animals.size {
-    is_lawful_step((old @animals)[index], @animals[index], old @animals, old @stream)
-  }
+  claim @heading == old @heading and @ticks == old @ticks + 1
+  claim @stream.midstream_current
+    == if @ticks % river.ticks_per_rise == 0 {
+      min(old @stream.midstream_current + 1, @stream.crest)
+    } else {
+      old @stream.midstream_current
+    }
 
   // Nobody goes before the old cow, and she doesn't go unless she's steered in.
   claim if (old @animals).all(beast => beast.state == :waiting) {

@@ -75,12 +75,13 @@ test "a column that meets the cliff follows it down to the ramp, and then the cr
   expect crossing.tally().landed > river.mara.adults * 9 / 10
 }
 
-test "the river rises until it crests" {
+test "the river rises until it crests, and nothing else about it changes" {
   var crossing = Crossing.new(River { ..river.mara, adults: 0, calves: 0 }, 1)
   crossing.run(100)
   expect crossing.stream.midstream_current == river.mara.midstream_current + 5
   crossing.run(3000)
-  expect crossing.stream.midstream_current == river.mara.crest
+  expect crossing.stream
+    == River { ..river.mara, adults: 0, calves: 0, midstream_current: river.mara.crest }
 }
 
 test "a calf in the lee of adults tires less than one in open water, and only while they're there" {

@@ -15,6 +15,9 @@ fn swing(along: Sign, aside: Sign, pressed: Sign) -> (Sign, Sign) {
 // An arrow swings her an eighth of a turn toward its direction, or about-turns her if it's directly
 // behind her.
 pub fn Heading.turned(self, arrow: Arrow) -> Heading {
+  // No other arrow turns her toward the water.
+  claim if arrow != :up and @across <= 0 { result.across <= 0 }
+
   pressed: Sign = if arrow is :up | :right { 1 } else { -1 }
   if arrow is :up | :down {
     (across, downstream) = swing(@across, @downstream, pressed)

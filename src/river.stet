@@ -31,7 +31,7 @@ pub data River {
   sight: Along,
   adults: AdultCount,
   calves: CalfCount,
-}
+} where midstream_current <= crest
 
 pub const sand = River {
   name: "Sand River",
@@ -73,7 +73,15 @@ pub const route = [sand, grumeti, mara]
 // The river rises a little this often, so that waiting for stragglers has a price.
 pub const ticks_per_rise = 20
 
+// Only the current may differ. The ramp, the sight and the size of the herd are as they were.
+pub spec fn River.is_same_river(self, other: River) -> Bool {
+  self == River { ..other, midstream_current: @midstream_current }
+}
+
 pub fn River.rise(edit self) {
+  claim @is_same_river(old self)
+  claim @midstream_current == min(old @midstream_current + 1, @crest)
+
   if @midstream_current < @crest { @midstream_current += 1 }
 }
 
