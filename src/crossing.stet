@@ -45,6 +45,8 @@ pub fn Crossing.tally(self) -> herd.Tally {
 }
 
 pub fn Crossing.current_at(self, place: Place) -> Speed {
+  claim shelter.is_true_current(result, @animals, place, @stream)
+
   shelter.current_at(@animals, place, @stream)
 }
 

@@ -99,3 +99,14 @@ test "a calf in the lee of adults tires less than one in open water, and only wh
   expect crossing.animals[4].stamina > exposed.animals[4].stamina
   expect crossing.animals[4].place.x < exposed.animals[4].place.x
 }
+
+test "the water runs freely again where the old cow has been" {
+  var crossing = Crossing.new(River { ..river.mara, adults: 0, calves: 0 }, 1)
+  crossing.steer(:up)
+  while not crossing.is_over() { crossing.tick() }
+
+  expect crossing.trail.places().size > 5
+  for place in crossing.trail.places() {
+    expect crossing.current_at(place) == crossing.stream.open_current(place)
+  }
+}

@@ -89,9 +89,33 @@ pub fn Place.is_in_water(self) -> Bool { 0 <= @y < width }
 
 // The current where no body breaks it. It's fastest in midstream, and 40% of that at the edges.
 pub fn River.open_current(self, place: Place) -> Speed {
+  claim if 0 <= place.y < width {
+    @midstream_current * 2 / 5 <= result <= @midstream_current
+  } else {
+    result == 0
+  }
+
+  claim if place.y == width / 2 { result == @midstream_current }
+
   if not place.is_in_water() { return 0 }
   depth_percent = 400 * place.y * (width - place.y) / (width * width)
   @midstream_current * (40 + 60 * depth_percent / 100) / 100
+}
+
+// Open water has no slack patches of its own: it's the same all along the river, and never slower
+// nearer to midstream.
+pub proof fn is_faster_toward_midstream(stream: River, inner: Place, outer: Place) {
+  require (inner.y - width / 2).abs() <= (outer.y - width / 2).abs() and outer.is_in_water()
+  require inner.is_in_water()
+  claim stream.open_current(inner) >= stream.open_current(outer)
+
+  prove inner.y * (width - inner.y) >= outer.y * (width - outer.y)
+
+  inner_depth = 400 * inner.y * (width - inner.y) / (width * width)
+  outer_depth = 400 * outer.y * (width - outer.y) / (width * width)
+  prove inner_depth >= outer_depth
+  prove stream.midstream_current * (40 + 60 * inner_depth / 100)
+    >= stream.midstream_current * (40 + 60 * outer_depth / 100)
 }
 
 pub fn Place.is_within(self, distance: Along, other: Place) -> Bool {

@@ -3,6 +3,7 @@ import extra/tui { Color, Frame, Style }
 import ./animal { Animal }
 import ./crossing { Crossing }
 import ./river { Place, River }
+import ./shelter
 
 // A terminal's cell is about twice as tall as it's wide.
 const cell_width = 1000
@@ -75,6 +76,11 @@ fn far_bank(stream: River, place: Place, grain: Int) -> Cell {
 // The ripples of each row slide along at the speed of its open water, and die in slack water. That
 // has a glyph of its own, so that it shows without color.
 fn water(crossing: Crossing, place: Place) -> Cell {
+  // The player sees the same current that carries the animals.
+  spec speed = shelter.current_at(crossing.animals, place, crossing.stream)
+  claim result.background == water_shades[min(speed / shade_step, water_shades.size - 1)]
+  claim (result.glyph == ".") == (speed * 3 <= crossing.stream.open_current(place) * 2)
+
   open = crossing.stream.open_current(place)
   current = crossing.current_at(place)
   background = water_shades[min(current / shade_step, water_shades.size - 1)]

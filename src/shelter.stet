@@ -34,19 +34,26 @@ pub spec fn shelters(beast: Animal, place: Place) -> Bool {
     and beast.place.y - 1800 < place.y < beast.place.y + 1800
 }
 
-pub fn current_at(animals: [Animal], place: Place, stream: River) -> Speed {
-  // Running water is slower just downstream of a swimmer, and nowhere else.
-  claim if animals.any(beast => shelters(beast, place)) and stream.open_current(place) > 0 {
-    result < stream.open_current(place)
+// Running water is slower just downstream of a swimmer, and nowhere else.
+pub spec fn is_true_current(speed: Int, animals: [Animal], place: Place, stream: River) -> Bool {
+  if animals.any(beast => shelters(beast, place)) and stream.open_current(place) > 0 {
+    speed < stream.open_current(place)
   } else {
-    result == stream.open_current(place)
+    speed == stream.open_current(place)
   }
+}
+
+pub fn current_at(animals: [Animal], place: Place, stream: River) -> Speed {
+  claim is_true_current(result, animals, place, stream)
 
   slowed(stream.open_current(place), cover(animals, place))
 }
 
-// One more body, wherever it is, never makes the water faster.
+// One more body never makes the water faster, and makes no difference outside its own wake.
 pub proof fn company_never_hurts(animals: [Animal], more: [Animal], place: Place, stream: River) {
   require more.size == animals.size + 1 and more[..animals.size] == animals
   claim current_at(more, place, stream) <= current_at(animals, place, stream)
+  claim if not shelters(more[animals.size], place) {
+    current_at(more, place, stream) == current_at(animals, place, stream)
+  }
 }

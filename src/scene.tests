@@ -1,0 +1,77 @@
+// These read the painted frame cell by cell, and work out each cell's place for themselves.
+
+data Seen { glyph: Char, background: Color }
+
+fn picture(crossing: Crossing) -> List<List<Seen>> {
+  var frame = Frame.new((80, 21))
+  paint(edit frame, crossing)
+  frame.runs().map(line => line.flat_map(run => run.text.char_list()
+    .map(glyph => Seen { glyph, background: run.style.background })))
+}
+
+fn row_at(y: Int) -> Int { (31_999 - y) / 2000 }
+
+// The cow walks upstream, waits for the herd, and has then been swimming for this long.
+fn under_way(stream: River, ticks: Int) -> Crossing {
+  var crossing = Crossing.new(stream, 1)
+  crossing.steer(:left)
+  for tick in 0..150 + ticks {
+    if tick == 55 { crossing.hold() }
+    if tick == 150 { crossing.steer(:up) }
+    crossing.tick()
+  }
+
+  crossing
+}
+
+test "each cell of water is drawn with the current that the swimmers leave there" {
+  crossing = under_way(river.mara, each(0, 100, 200))
+  cells = picture(crossing)
+  for y in 1000..river.width by 2000 {
+    for x in 500..river.length by 1000 {
+      place = Place { x, y }
+      cell = cells[row_at(y)][x / 1000]
+      speed = shelter.current_at(crossing.animals, place, crossing.stream)
+      expect cell.background == water_shades[min(speed / 28, 7)]
+      if cell.glyph is '.' | '~' | ' ' {
+        expect (cell.glyph == '.') == (speed * 3 <= crossing.stream.open_current(place) * 2)
+      }
+    }
+  }
+}
+
+test "an animal is drawn in each cell that has one and in no other, with the cow or a calf on top" {
+  crossing = under_way(river.mara, each(0, 100, 200, 500))
+  for row, line in picture(crossing) {
+    for column, cell in line {
+      here = crossing.animals.filter(
+        beast => row_at(beast.place.y) == row and beast.place.x / 1000 == column
+      )
+      expect (cell.glyph is '@' | 'o' | 'M' | 'm' | '?') == not here.is_empty()
+      expect (cell.glyph == '@') == here.any(beast => beast.kind == :old_cow)
+      expect (cell.glyph is '@' | 'o') == here.any(beast => beast.kind != :adult)
+    }
+  }
+}
+
+test "the ramp is drawn just where it can be climbed, with the cliff above it" {
+  stream = each(river.route)
+  for column, cell in picture(Crossing.new(stream, 1))[row_at(river.width)] {
+    expect (cell.glyph == '#') == (column * 1000 < stream.ramp_start)
+    expect (cell.glyph == '^') == (stream.ramp_start <= column * 1000 < stream.ramp_end)
+  }
+}
+
+test "a hesitating adult and a calf in trouble look as the help says" {
+  place = Place { x: 0, y: 0 }
+  adult = Animal { kind: :adult, threshold: 3, place, stamina: 1 }
+  expect glyph_of(adult) == "m" and glyph_of(Animal { ..adult, threshold: 2 }) == "M"
+  expect glyph_of(Animal { ..adult, state: :swimming }) == "M"
+  expect glyph_of(Animal { ..adult, state: :swimming, resolve: 0 }) == "?"
+
+  calf = Animal { ..adult, kind: :calf, state: :swimming }
+  expect style_of(calf) == calf_style
+  expect style_of(Animal { ..calf, stamina: 0 }) == swept_style
+  expect style_of(Animal { ..calf, state: :swept }) == swept_style
+  expect style_of(Animal { ..calf, state: :landed, stamina: 0 }) == calf_style
+}
