@@ -23,6 +23,8 @@ pub data Stride { x: Int = 0, y: Int = 0 }
 
 pub fn Stride.plus(self, other: Stride) -> Stride { Stride { x: @x + other.x, y: @y + other.y } }
 
+pub spec fn Stride.is_at_most(self, speed: Int) -> Bool { @x.abs() <= speed and @y.abs() <= speed }
+
 pub data Animal {
   kind: Kind,
   // How many neighbors it has to see go before it dares.

@@ -71,6 +71,15 @@ fn Crossing.rally(self) -> Along {
 }
 
 fn Crossing.stride(self, index: Size, current: Speed, dares: Bool) -> Stride {
+  require index < @animals.size
+
+  // Apart from the shoves of its neighbors, a swimmer has only its own strength to move it.
+  claim if @animals[index].state == :swimming {
+    shove = if index == 0 { Stride {} } else { steering.jostle(@animals, index) }
+    (result.x - shove.x).abs() <= @animals[index].kind.swim
+      and (result.y - shove.y).abs() <= @animals[index].kind.swim
+  }
+
   beast = @animals[index]
   if index == 0 and not beast.is_out() { return steering.lead(beast, @heading, current) }
   if beast.state is :waiting and dares and beast.qualms == 0 {
@@ -101,10 +110,34 @@ spec fn is_lawful_step(before: Animal, after: Animal, animals: [Animal], stream:
   }
 }
 
+// A swimmer is carried and tired by the current where it is, as the swimmers have slowed it.
+spec fn Crossing.carries(self, index: Size, after: Animal) -> Bool {
+  before = @animals[index]
+  current = shelter.current_at(@animals, before.place, @stream)
+  stride = @stride(index, current, herd.dares(before, @animals, @stream))
+  after.place.x == (before.place.x + stride.x + current).clamp(0, river.length - 1)
+    and after.stamina == max(before.stamina - 20 - current / 2 - max(-stride.x, 0), 0)
+}
+
+// What the player feels of that, said without her stride. Headed straight over or back, the old cow
+// drifts at the speed of the water. Holding her place, she drifts by what she can't swim against.
+spec fn Crossing.carries_cow(self, after: Animal) -> Bool {
+  cow = @animals[0]
+  current = shelter.current_at(@animals, cow.place, @stream)
+  drift = if @heading.across == 0 { max(current - cow.kind.swim, 0) } else { current }
+  if cow.state == :swimming and cow.stamina > 0 and @heading.downstream == 0 {
+    after.place.x == min(cow.place.x + drift, river.length - 1)
+  } else {
+    true
+  }
+}
+
 fn Crossing.next_for(self, index: Size) -> Animal {
   require index < @animals.size
   claim is_lawful_step(@animals[index], result, @animals, @stream)
   claim result.is_where_it_says(@stream.ramp_end)
+  claim if @animals[index].state == :swimming { @carries(index, result) }
+  claim if index == 0 { @carries_cow(result) }
   claim if index == 0 and @animals[0].state == :waiting and @heading.across <= 0 {
     result.state == :waiting
   }
@@ -125,6 +158,12 @@ pub fn Crossing.tick(edit self) {
     } else {
       old @stream.midstream_current
     }
+
+  claim every index in 0..@animals.size {
+    if (old @animals)[index].state == :swimming { (old self).carries(index, @animals[index]) }
+  }
+
+  claim (old self).carries_cow(@animals[0])
 
   // Nobody goes before the old cow, and she doesn't go unless she's steered in.
   claim if (old @animals).all(beast => beast.state == :waiting) {

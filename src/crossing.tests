@@ -110,3 +110,29 @@ test "the water runs freely again where the old cow has been" {
     expect crossing.current_at(place) == crossing.stream.open_current(place)
   }
 }
+
+// Returns how far downstream the swimmer at `index` goes in a tick, and the strength that it loses.
+fn Crossing.toll_on(self, index: Size) -> (Int, Int) {
+  var next = copy self
+  next.tick()
+  (before, after) = (@animals[index], next.animals[index])
+  (after.place.x - before.place.x, before.stamina - after.stamina)
+}
+
+test "the old cow is sheltered like anyone else, and can hold her place in midstream only then" {
+  var crossing = Crossing.new(River { ..river.mara, adults: 2, calves: 0 }, 1)
+  crossing.animals[0].state = :swimming
+  crossing.animals[0].place = Place { x: 20_000, y: 12_000 }
+  expect crossing.toll_on(0) == (225 - 185, 20 + 225 / 2 + 185)
+
+  for index in 1..=2 {
+    crossing.animals[index].state = :swimming
+    crossing.animals[index].place = Place { x: 20_000 - index * 1500, y: 12_000 }
+  }
+
+  // Their wakes give 23 and 16 parts of cover, where 100 would halve the current.
+  slack = 225 * 100 / 139
+  expect crossing.toll_on(0) == (0, 20 + slack / 2 + slack)
+  crossing.steer(:up)
+  expect crossing.toll_on(0) == (slack, 20 + slack / 2)
+}

@@ -27,8 +27,11 @@ const ramp_margin = 2000
 const elbow_room = 1000
 
 // Returns a stride of this speed in the direction of (x, y).
-fn toward(x: Int, y: Int, speed: Int) -> Stride {
+fn toward(x: Int, y: Int, speed: Size) -> Stride {
+  claim result.is_at_most(speed)
+
   distance = (x * x + y * y).isqrt()
+  prove x.abs() <= distance and y.abs() <= distance
   if distance == 0 { return Stride {} }
   Stride { x: x * speed / distance, y: y * speed / distance }
 }
@@ -37,6 +40,8 @@ fn toward(x: Int, y: Int, speed: Int) -> Stride {
 const spent_stride = Stride { x: 70, y: 75 }
 
 pub fn lead(cow: Animal, heading: Heading, current: Speed) -> Stride {
+  claim if cow.state == :swimming { result.is_at_most(cow.kind.swim) }
+
   x = heading.downstream * 1000
   y = heading.across * 1000
   match cow.state {
@@ -110,6 +115,8 @@ pub fn line_for(beast: Animal, trail: Trail, stream: River) -> Int? {
 // A swimmer leans into the current to keep its line, and crosses with what strength is left. With
 // no line to keep, it turns tail to the water and lets that take it.
 pub fn swim(beast: Animal, line: Int?, current: Speed) -> Stride {
+  claim result.is_at_most(beast.kind.swim)
+
   if beast.is_spent() { return spent_stride }
   speed = beast.kind.swim
   aim = line else return Stride { x: speed / 2, y: speed / 2 }
