@@ -19,11 +19,17 @@ pub type Crossing {
   claim every beast in @animals { beast.is_where_it_says(@stream.ramp_end) }
   // Only the old cow would go with nobody to follow.
   claim every index in 1..@animals.size { @animals[index].threshold >= 1 }
-  // These two bind any method that's added later, as well as `tick`.
+  // These bind any method that's added later, as well as `tick`.
   claim every method { @stream.is_same_river(old @stream) }
   claim every method {
     every index in 0..@animals.size {
       is_lawful_step((old @animals)[index], @animals[index], old @animals, old @stream)
+    }
+  }
+  // The result never comes too soon: once it's up, nobody's fate changes.
+  claim every method {
+    if (old self).is_settled() {
+      every index in 0..@animals.size { @animals[index].state == (old @animals)[index].state }
     }
   }
 
@@ -40,6 +46,7 @@ pub fn Crossing.tally(self) -> herd.Tally {
   // Nobody is lost or counted twice.
   claim result.waiting + result.swimming + result.landed + result.swept
     == 1 + @stream.adults + @stream.calves
+  claim result.is_true_of(@animals)
 
   herd.tally(@animals)
 }
@@ -51,7 +58,15 @@ pub fn Crossing.current_at(self, place: Place) -> Speed {
 }
 
 // Whoever is still waiting by then has nobody left to follow.
-pub fn Crossing.is_over(self) -> Bool { @cow().is_out() and @tally().swimming == 0 }
+pub fn Crossing.is_over(self) -> Bool {
+  claim result == @is_settled()
+
+  @cow().is_out() and @tally().swimming == 0
+}
+
+pub spec fn Crossing.is_settled(self) -> Bool {
+  @animals[0].state is :landed | :swept and every beast in @animals { beast.state != :swimming }
+}
 
 pub fn Crossing.steer(edit self, arrow: Arrow) {
   claim self == Crossing { ..old self, heading: (old @heading).turned(arrow) }

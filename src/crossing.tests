@@ -136,3 +136,16 @@ test "the old cow is sheltered like anyone else, and can hold her place in midst
   crossing.steer(:up)
   expect crossing.toll_on(0) == (slack, 20 + slack / 2)
 }
+
+test "it isn't over while the old cow could still lead, or while even one is swimming" {
+  var crossing = Crossing.new(River { ..river.mara, adults: 1, calves: 1 }, 1)
+  expect not crossing.is_over()
+  crossing.animals[0].state = each(animal.State.landed, animal.State.swept)
+  crossing.animals[0].place = Place { x: 50_000, y: river.width }
+  expect crossing.is_over()
+
+  last = each(1, 2)
+  crossing.animals[last].state = :swimming
+  crossing.animals[last].place.y = 0
+  expect not crossing.is_over()
+}

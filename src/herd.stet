@@ -58,7 +58,19 @@ pub fn dares(beast: Animal, animals: [Animal], stream: River) -> Bool {
   gone_in_sight(animals, beast.place, stream) >= beast.threshold
 }
 
+pub spec fn Tally.is_true_of(self, animals: [Animal]) -> Bool {
+  @waiting == head_count(animals, :waiting)
+    and @swimming == head_count(animals, :swimming)
+    and @landed == head_count(animals, :landed)
+    and @swept == head_count(animals, :swept)
+}
+
+spec fn head_count(animals: [Animal], state: State) -> Int {
+  animals.count(beast => beast.state == state)
+}
+
 pub fn tally(animals: [Animal]) -> Tally {
+  claim result.is_true_of(animals)
   claim result.waiting + result.swimming + result.landed + result.swept == animals.size
 
   Tally {

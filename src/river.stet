@@ -15,6 +15,9 @@ pub data Place { x: Along, y: Across }
 
 pub type Speed = Int where 0 <= it <= 1000
 
+// Nobody on the near bank can see the far one, so those that are out embolden nobody.
+type Sight = Int where 0 <= it <= width
+
 pub const max_calves = 16
 type AdultCount = Int where 0 <= it <= 200
 type CalfCount = Int where 0 <= it <= max_calves
@@ -28,7 +31,7 @@ pub data River {
   ramp_start: Along,
   ramp_end: Along,
   // How far an animal can see.
-  sight: Along,
+  sight: Sight,
   adults: AdultCount,
   calves: CalfCount,
 } where midstream_current <= crest
