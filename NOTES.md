@@ -30,6 +30,7 @@
 - Only the old cow can return to the near bank. She gets no strength back there.
 - The river rises slowly from the start of a crossing, up to a limit.
 - A crossing is over when the old cow has landed or washed up, and nobody is swimming.
+- The result gives each calf's distance below the ramp where it washed up, wherever it's jostled later.
 - The rating counts calves at the ramp: three stars for all, two for three quarters, one for a third.
 - Any river can be skipped. After the third, the first comes again with the next herd. Nothing is saved.
 - The game pauses while the window is smaller than 80 by 24.

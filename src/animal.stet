@@ -1,5 +1,5 @@
 // One wildebeest, and the rules for where it can go.
-import ./river { Place, River, Speed }
+import ./river { Along, Place, River, Speed }
 
 pub type Stamina = Int where 0 <= it <= 1_000_000
 
@@ -36,6 +36,8 @@ pub data Animal {
   state: State = :waiting,
   // How many more ticks it will swim with a will, if it finds nobody to follow.
   resolve: Size = full_resolve,
+  // Where it reached the mud flats. Its `place` won't do for that, since later arrivals jostle it.
+  washed_up_at: Along? = none,
 }
 
 // What a tick of swimming costs. Rough water adds to that, and so does fighting it.
@@ -50,7 +52,7 @@ pub fn Animal.is_hesitating(self) -> Bool { @state == :swimming and @resolve == 
 pub fn Animal.is_out(self) -> Bool { @state is :landed | :swept }
 
 pub spec fn Animal.is_where_it_says(self, ramp_end: Int) -> Bool {
-  match @state {
+  (@washed_up_at is not none) == (@state == :swept) and match @state {
     :waiting => @place.y < 0
     :swimming => 0 <= @place.y < river.width
     :landed => @place.y >= river.width
@@ -88,18 +90,16 @@ pub fn Animal.moved(self, stride: Stride, current: Speed, dares: Bool, stream: R
 fn Animal.swum_to(self, goal: Place, cost: Size, stream: River) -> Animal {
   tired = Animal { ..self, stamina: max(@stamina - cost, 0) }
   shore = Place { ..goal, y: river.width }
+  washed_up = Animal { ..tired, place: shore, state: :swept, washed_up_at: goal.x }
 
   // The river bends at its end, and throws whatever it carries onto the flats.
-  if goal.x == river.length - 1 { return Animal { ..tired, place: shore, state: :swept } }
+  if goal.x == river.length - 1 { return washed_up }
 
   // Only the old cow can turn back.
   if goal.y < 0 and @kind is :old_cow { return Animal { ..tired, place: goal, state: :waiting } }
   if goal.y >= river.width and @can_climb_out(goal.x, stream) {
-    return Animal {
-      ..tired,
-      place: shore,
-      state: if goal.x < stream.ramp_end { :landed } else { :swept },
-    }
+    if goal.x >= stream.ramp_end { return washed_up }
+    return Animal { ..tired, place: shore, state: :landed }
   }
 
   Animal { ..tired, place: Place { ..goal, y: goal.y.clamp(0, river.width - 1) } }

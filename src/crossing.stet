@@ -116,11 +116,12 @@ spec fn is_lawful_step(before: Animal, after: Animal, animals: [Animal], stream:
   is_same_animal = after.kind == before.kind and after.threshold == before.threshold
   has_seen_enough = herd.seen_to_have_gone(animals, before.place, stream.sight) >= before.threshold
   is_same_animal and match (before.state, after.state) {
-    (:waiting, :waiting) | (:swimming, :swimming) | (:landed, :landed) | (:swept, :swept) => true
+    (:waiting, :waiting) | (:swimming, :swimming) | (:landed, :landed) => true
+    (:swept, :swept) => after.washed_up_at == before.washed_up_at
     (:waiting, :swimming) => has_seen_enough
     (:swimming, :waiting) => before.kind == :old_cow
     (:swimming, :landed) => stream.ramp_start <= after.place.x < stream.ramp_end
-    (:swimming, :swept) => after.place.x >= stream.ramp_end
+    (:swimming, :swept) => after.place.x >= stream.ramp_end and after.washed_up_at == after.place.x
     else => false
   }
 }

@@ -140,8 +140,8 @@ test "the old cow is sheltered like anyone else, and can hold her place in midst
 test "it isn't over while the old cow could still lead, or while even one is swimming" {
   var crossing = Crossing.new(River { ..river.mara, adults: 1, calves: 1 }, 1)
   expect not crossing.is_over()
-  crossing.animals[0].state = each(animal.State.landed, animal.State.swept)
-  crossing.animals[0].place = Place { x: 50_000, y: river.width }
+  ashore = Animal { ..crossing.cow(), place: Place { x: 50_000, y: river.width }, state: :landed }
+  crossing.animals[0] = each(ashore, Animal { ..ashore, state: :swept, washed_up_at: 50_000 })
   expect crossing.is_over()
 
   last = each(1, 2)

@@ -16,7 +16,10 @@ fn scatter(kind: Kind, threshold: Size, edit rng: random.Rng) -> Animal {
 // Returns a herd that's grazing along the near bank. The old cow comes first.
 pub fn gather(stream: River, seed: Int) -> List<Animal> {
   claim result.size == 1 + stream.adults + stream.calves
-  claim every beast in result { beast.state == :waiting and beast.place.y < 0 }
+  claim every beast in result {
+    beast.state == :waiting and beast.is_where_it_says(stream.ramp_end)
+  }
+
   claim every index in 1..result.size { result[index].threshold >= 1 }
 
   var rng = random.new(seed)

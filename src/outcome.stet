@@ -35,8 +35,11 @@ pub fn calves_in(state: State, animals: [Animal], stream: River) -> List<Text> {
   for number, calf in animals.filter(beast => beast.kind == :calf) {
     if calf.state != state { continue }
     name = calf_names[number]
-    meters = (calf.place.x - stream.ramp_end) / 1000 + 1
-    names.push(if state is :swept { "{name} {meters}m" } else { name })
+    if calf.washed_up_at is some(x) {
+      names.push("{name} {(x - stream.ramp_end) / 1000 + 1}m")
+    } else {
+      names.push(name)
+    }
   }
 
   names

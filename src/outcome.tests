@@ -1,7 +1,9 @@
 import ./river { Place }
 
 fn calf(state: State, x: river.Along = 0) -> Animal {
-  Animal { kind: :calf, threshold: 3, place: Place { x, y: river.width }, stamina: 0, state }
+  place = Place { x, y: river.width }
+  washed_up_at: river.Along? = if state is :swept { x } else { none }
+  Animal { kind: :calf, threshold: 3, place, stamina: 0, state, washed_up_at }
 }
 
 fn rating(landed: Size, swept: Size, waiting: Size = 0) -> Rating {

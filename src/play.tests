@@ -1,6 +1,7 @@
 // Whole crossings, led by a scripted player, to check that leading well is what pays.
 import ./crossing { Crossing }
 import ./heading { Arrow }
+import ./outcome
 import ./river { River }
 
 // The defaults are a good way to lead.
@@ -91,6 +92,15 @@ test "a leader who hesitates loses calves" {
 
 test "calves with too few adults to shelter them are swept away" {
   expect percent_saved(River { ..river.mara, adults: 12 }, Plan {}) <= 20
+}
+
+test "the distances in the result stand, though those that washed up go on jostling" {
+  var crossing = lead(river.mara, 2, Plan { slant: -10_000 })
+  washed_up = outcome.calves_in(:swept, crossing.animals, crossing.stream)
+  expect washed_up.size == river.mara.calves
+  for _ in 0..600 { crossing.tick() }
+
+  expect outcome.calves_in(:swept, crossing.animals, crossing.stream) == washed_up
 }
 
 // A key, and how many ticks pass after it. With no arrow, the key is space.
