@@ -1,9 +1,9 @@
 // The panels that are laid over the river.
 import extra/term_ui as ui
 import extra/tui { Run, Style }
-import ./animal { Kind, State }
-import ./crossing { Crossing }
+import ./animal { Animal, Kind }
 import ./outcome
+import ./river { River }
 import ./scene
 
 const card_width = 76
@@ -18,28 +18,27 @@ fn table_row(title: Str, landed: Str, swept: Str, waiting: Str) -> Text {
   "{title.pad_end(8)}{landed.pad_start(18)}{swept.pad_start(25)}{waiting.pad_start(19)}"
 }
 
-fn roll_call(crossing: Crossing, state: State, title: Str, style: Style) {
-  names = outcome.calves_in(state, crossing.animals, crossing.stream)
+fn roll_call(names: [Text], title: Str, style: Style) {
   if names.is_empty() { return }
   ui.styled_text([Run { text: "{title}: ", style }, Run { text: names.join(", ") }])
 }
 
-pub fn result(crossing: Crossing) {
-  rating = outcome.rate(crossing.animals)
+pub fn result(animals: [Animal], stream: River) {
+  rating = outcome.rate(animals)
   ui.panel("{rating.stars} {rating.verdict}", width: :fixed(card_width), padding: (1, 0), () => {
     ui.label(
       table_row("", "reached the ramp", "washed up farther down", "left on the bank"),
       style: Style { dim: true },
     )
     for kind in Kind.all {
-      tally = outcome.tally_of(crossing.animals, kind)
+      tally = outcome.tally_of(animals, kind)
       ui.label(table_row(kind_title(kind), "{tally.landed}", "{tally.swept}", "{tally.waiting}"))
     }
 
     ui.separator()
-    roll_call(crossing, :landed, "At the ramp", scene.calf_style)
-    roll_call(crossing, :swept, "Washed up", scene.swept_style)
-    roll_call(crossing, :waiting, "Left behind", Style { bold: true })
+    roll_call(outcome.calves_in(:landed, animals, stream), "At the ramp", scene.calf_style)
+    roll_call(outcome.calves_in(:swept, animals, stream), "Washed up", scene.swept_style)
+    roll_call(outcome.calves_in(:waiting, animals, stream), "Left behind", Style { bold: true })
   })
 }
 

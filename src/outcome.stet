@@ -16,11 +16,44 @@ pub table Rating | stars: Str | verdict: Str {
   never_started  | "☆☆☆"      | "The calves never left the bank."
 }
 
+spec fn number_of(animals: [Animal], kind: Kind, state: State) -> Int {
+  animals.count(beast => beast.kind == kind and beast.state == state)
+}
+
+// The result has no column for swimmers. Once there are none, the other three leave nobody out.
+pub proof fn leaves_nobody_out(animals: [Animal]) {
+  require every beast in animals { beast.state != :swimming }
+
+  claim shown(tally_of(animals, :old_cow))
+      + shown(tally_of(animals, :adult))
+      + shown(tally_of(animals, :calf))
+    == animals.size
+}
+
+spec fn shown(tally: Tally) -> Int { tally.landed + tally.swept + tally.waiting }
+
 pub fn tally_of(animals: [Animal], kind: Kind) -> Tally {
+  claim result.waiting == number_of(animals, kind, :waiting)
+  claim result.swimming == number_of(animals, kind, :swimming)
+  claim result.landed == number_of(animals, kind, :landed)
+  claim result.swept == number_of(animals, kind, :swept)
+
   herd.tally(animals.filter(beast => beast.kind == kind))
 }
 
 pub fn rate(animals: [Animal]) -> Rating {
+  // The verdict never says of every calf what isn't so of one.
+  claim (result == :none_lost)
+    == every beast in animals { beast.kind != :calf or beast.state == :landed }
+  claim if result == :never_started {
+    every beast in animals { beast.kind != :calf or beast.state == :waiting }
+  }
+
+  spec saved = number_of(animals, :calf, :landed)
+  spec born = animals.count(beast => beast.kind == :calf)
+  claim (result is :none_lost | :most_saved) == (saved * 4 >= born * 3)
+  claim (result is :few_saved | :never_started) == (saved * 3 < born)
+
   calves = tally_of(animals, :calf)
   count = animals.count(beast => beast.kind == :calf)
   if calves.landed == count { return :none_lost }
@@ -31,8 +64,13 @@ pub fn rate(animals: [Animal]) -> Rating {
 
 // Names the calves that are in `state`, and says how far below the ramp each one washed up.
 pub fn calves_in(state: State, animals: [Animal], stream: River) -> List<Text> {
+  claim result.size == number_of(animals, :calf, state)
+
   var names = List<Text>()
-  for number, calf in animals.filter(beast => beast.kind == :calf) {
+  calves = animals.filter(beast => beast.kind == :calf)
+  for number, calf in calves {
+    invariant names.size == calves[..number].count(beast => beast.state == state)
+
     if calf.state != state { continue }
     name = calf_names[number]
     if calf.washed_up_at is some(x) {

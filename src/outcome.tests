@@ -29,3 +29,9 @@ test "each calf keeps its name, and one that washed up has its distance" {
   expect calves_in(:swept, animals, river.mara) == ["Bahati 12m"]
   expect calves_in(:waiting, animals, river.mara).is_empty()
 }
+
+test "the stars are three for all, two for three quarters and one for a third" {
+  expect rating(12, 0).stars == "★★★" and rating(9, 3).stars == "★★☆"
+  expect rating(4, 8).stars == "★☆☆" and rating(3, 9).stars == "☆☆☆"
+  expect rating(0, 0, waiting: 12).stars == "☆☆☆"
+}

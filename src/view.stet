@@ -66,7 +66,7 @@ fn draw(app: App) {
   if app.is_paused {
     ui.overlay(:center, () => cards.help())
   } else if app.crossing.is_over() {
-    ui.overlay(:center, () => cards.result(app.crossing))
+    ui.overlay(:center, () => cards.result(app.crossing.animals, app.crossing.stream))
   }
 }
 

@@ -94,6 +94,33 @@ test "the result shows who reached the ramp and who washed up, and r starts agai
   expect player.app.crossing == App.new(1).crossing
 }
 
+test "the result counts and names those that never followed" {
+  var player = Player.new()
+  player.press("a")
+  player.wait(85)
+  player.press(" w")
+  while not player.app.crossing.is_over() { player.wait(10) }
+
+  expect player.screen().contains("The calves never left the bank.")
+  expect player.screen()
+    .contains("Adults                   0                        0                 87")
+  expect player.screen().contains("Left behind: Amani, Bahati, ")
+}
+
+test "the result comes up on the very tick that the last swimmer is out" {
+  var player = Player.new()
+  player.wait(100)
+  player.press("w")
+  while player.app.crossing.animals.any(
+    beast => beast.state == :swimming or (beast.kind == :old_cow and beast.state == :waiting)
+  ) {
+    expect not player.screen().contains("reached the ramp")
+    player.wait(1)
+  }
+
+  expect player.screen().contains("reached the ramp")
+}
+
 test "n goes on to the next river" {
   var player = Player.new()
   player.press("n")
