@@ -1,5 +1,5 @@
 // One wildebeest, and the rules for where it can go.
-import ./river { Along, Place, River, Speed }
+import ./river { Along, Offset, Place, River, Speed }
 
 pub type Stamina = Int where 0 <= it <= 1_000_000
 
@@ -19,9 +19,13 @@ pub const full_resolve = 30
 pub type State = waiting | swimming | landed | swept
 
 // How far an animal means to move in one tick.
-pub data Stride { x: Int = 0, y: Int = 0 }
+pub data Stride { x: Offset = 0, y: Offset = 0 }
 
-pub fn Stride.plus(self, other: Stride) -> Stride { Stride { x: @x + other.x, y: @y + other.y } }
+pub fn Stride.plus(self, other: Stride) -> Stride {
+  proved require @is_at_most(river.length) and other.is_at_most(river.length)
+
+  Stride { x: @x + other.x, y: @y + other.y }
+}
 
 pub spec fn Stride.is_at_most(self, speed: Int) -> Bool { @x.abs() <= speed and @y.abs() <= speed }
 

@@ -24,6 +24,8 @@ fn roll_call(names: [Text], title: Str, style: Style) {
 }
 
 pub fn result(animals: [Animal], stream: River) {
+  proved require outcome.has_names_for(animals)
+
   rating = outcome.rate(animals)
   ui.panel("{rating.stars} {rating.verdict}", width: :fixed(card_width), padding: (1, 0), () => {
     ui.label(

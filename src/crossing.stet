@@ -16,6 +16,8 @@ pub type Crossing {
   pub readonly ticks: Size = 0,
 }
   claim @animals.size == 1 + @stream.adults + @stream.calves
+  claim @animals.count(beast => beast.kind == :calf) == @stream.calves
+  claim every index, beast in @animals { (beast.kind == :old_cow) == (index == 0) }
   claim every beast in @animals { beast.is_where_it_says(@stream.ramp_end) }
   // Only the old cow would go with nobody to follow.
   claim every index in 1..@animals.size { @animals[index].threshold >= 1 }

@@ -5,9 +5,11 @@ import ./river { Place, River }
 
 pub data Tally { waiting: Size, swimming: Size, landed: Size, swept: Size }
 
+type Threshold = Int where 1 <= it <= river.max_herd
+
 const adults_per_threshold = 6
 
-fn scatter(kind: Kind, threshold: Size, edit rng: random.Rng) -> Animal {
+fn scatter(kind: Kind, threshold: Threshold, edit rng: random.Rng) -> Animal {
   place = Place { x: rng.between(40_000, 78_000), y: rng.between(-9500, -2000) }
   qualms = 2 * threshold + rng.between(1, 10 + 5 * threshold)
   Animal { kind, threshold, qualms, place, stamina: kind.stamina * rng.between(85, 115) / 100 }
@@ -16,6 +18,8 @@ fn scatter(kind: Kind, threshold: Size, edit rng: random.Rng) -> Animal {
 // Returns a herd that's grazing along the near bank. The old cow comes first.
 pub fn gather(stream: River, seed: Int) -> List<Animal> {
   claim result.size == 1 + stream.adults + stream.calves
+  claim result.count(beast => beast.kind == :calf) == stream.calves
+  claim every index, beast in result { (beast.kind == :old_cow) == (index == 0) }
   claim every beast in result {
     beast.state == :waiting and beast.is_where_it_says(stream.ramp_end)
   }
@@ -30,11 +34,19 @@ pub fn gather(stream: River, seed: Int) -> List<Animal> {
 
   // Every threshold has its share of adults, so that a herd that's bunched can always be started.
   for number in 0..stream.adults {
+    // This and the next loop's save the prover a long search.
+    invariant animals.count(beast => beast.kind == :calf) == 0
+
     animals.push(scatter(:adult, 1 + number / adults_per_threshold, edit rng))
   }
 
   // Calves go early, since they're slow and the adults will pass them.
-  for _ in 0..stream.calves { animals.push(scatter(:calf, rng.between(2, 5), edit rng)) }
+  for number in 0..stream.calves {
+    // As above.
+    invariant animals.count(beast => beast.kind == :calf) == number
+
+    animals.push(scatter(:calf, rng.between(2, 5), edit rng))
+  }
 
   animals
 }

@@ -1,6 +1,11 @@
 // breakwater [--seed N]
 //
 // Runs the game on the terminal until the player quits.
+
+// After a panic, the screen goes back to how it was before that tick, and so would never move
+// again.
+must only panic explicitly
+
 import cli
 import io
 import screen_io { ScreenIo }

@@ -8,6 +8,10 @@ const calf_names: [Str; river.max_calves] = [
   "Lulu", "Mvua", "Nuru", "Pendo", "Radi",
 ]
 
+pub spec fn has_names_for(animals: [Animal]) -> Bool {
+  animals.count(beast => beast.kind == :calf) <= calf_names.size
+}
+
 pub table Rating | stars: Str | verdict: Str {
   none_lost      | "★★★"      | "A living breakwater. Every calf is over."
   most_saved     | "★★☆"      | "The column held, and most of the calves are over."
@@ -64,6 +68,7 @@ pub fn rate(animals: [Animal]) -> Rating {
 
 // Names the calves that are in `state`, and says how far below the ramp each one washed up.
 pub fn calves_in(state: State, animals: [Animal], stream: River) -> List<Text> {
+  proved require has_names_for(animals)
   claim result.size == number_of(animals, :calf, state)
 
   var names = List<Text>()

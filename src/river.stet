@@ -13,14 +13,22 @@ pub type Along = Int where 0 <= it < length
 pub type Across = Int where -near_bank_depth <= it < width + far_bank_depth
 pub data Place { x: Along, y: Across }
 
+// A distance in either direction. It has room for the sum of two that each span the whole scene.
+pub type Offset = Int where -2 * length <= it <= 2 * length
+
 pub type Speed = Int where 0 <= it <= 1000
 
 // Nobody on the near bank can see the far one, so those that are out embolden nobody.
 type Sight = Int where 0 <= it <= width
 
 pub const max_calves = 16
-type AdultCount = Int where 0 <= it <= 200
+const max_adults = 200
+pub const max_herd = 1 + max_adults + max_calves
+type AdultCount = Int where 0 <= it <= max_adults
 type CalfCount = Int where 0 <= it <= max_calves
+
+// Swimmers keep this far from the ends of the ramp.
+pub const ramp_margin = 2000
 
 pub data River {
   name: Text,
@@ -34,7 +42,7 @@ pub data River {
   sight: Sight,
   adults: AdultCount,
   calves: CalfCount,
-} where midstream_current <= crest
+} where midstream_current <= crest and ramp_start + ramp_margin <= ramp_end - ramp_margin
 
 pub const sand = River {
   name: "Sand River",

@@ -31,6 +31,8 @@ const water_shades: [Color; 8] = [
 const shade_step = 28
 
 fn middle_of(column: Int, row: Int) -> Place {
+  proved require 0 <= column < columns and 0 <= row < rows
+
   Place { x: column * cell_width + cell_width / 2, y: top - row * cell_height - cell_height / 2 }
 }
 
@@ -88,7 +90,8 @@ fn water(crossing: Crossing, place: Place) -> Cell {
     return Cell { glyph: ".", color: :rgb(150, 210, 204), background }
   }
 
-  source = (place.x - crossing.ticks * open).floor_div(cell_width)
+  // This only feeds a hash, so it may wrap.
+  source = (Int(place.x) -% Int(crossing.ticks) *% Int(open)).floor_div(cell_width)
   is_ripple = speckle(source.floor_div(2), place.y) < 11
   Cell { glyph: if is_ripple { "~" } else { " " }, color: :rgb(78, 134, 176), background }
 }

@@ -22,10 +22,10 @@ fn wake(beast: Animal, place: Place) -> u8 {
   u8(1 + beast.kind.bulk * nearness / 100)
 }
 
-fn cover(animals: [Animal], place: Place) -> Int { animals.sum(beast => Int(wake(beast, place))) }
+fn cover(animals: [Animal], place: Place) -> Size { animals.sum(beast => Int(wake(beast, place))) }
 
 // Each added body slows the water less than the last, so it never runs backward.
-fn slowed(open: Speed, amount: Int) -> Speed { open * halving_cover / (halving_cover + amount) }
+fn slowed(open: Speed, amount: Size) -> Speed { open * halving_cover / (halving_cover + amount) }
 
 // The spec's "just downstream" of a swimmer, worded apart from the code.
 pub spec fn shelters(beast: Animal, place: Place) -> Bool {

@@ -1,7 +1,7 @@
 // Where each animal tries to go. These are only wishes: `Animal.moved` decides what comes of them.
 import ./animal { Animal, Stride }
 import ./heading { Heading }
-import ./river { Along, Place, River, Speed }
+import ./river { Along, Offset, Place, River, Speed, ramp_margin }
 import ./trail { Trail }
 
 // A swimmer follows only those that are this close.
@@ -19,15 +19,14 @@ const wading_speed = 60
 // Those that don't dare stop this far from the water.
 const balk_distance = 1500
 
-// Swimmers notice the ramp from this far out, and keep this far from its ends.
+// Swimmers notice the ramp from this far out.
 const last_stretch = 4000
-const ramp_margin = 2000
 
 // How much room an animal wants along the river. It wants twice as much across, being long.
 const elbow_room = 1000
 
 // Returns a stride of this speed in the direction of (x, y).
-fn toward(x: Int, y: Int, speed: Size) -> Stride {
+fn toward(x: Offset, y: Offset, speed: Speed) -> Stride {
   claim result.is_at_most(speed)
 
   distance = (x * x + y * y).isqrt()
@@ -53,7 +52,7 @@ pub fn lead(cow: Animal, heading: Heading, current: Speed) -> Stride {
   }
 }
 
-fn own_line(beast: Animal, trail_x: Along) -> Int {
+fn own_line(beast: Animal, trail_x: Along) -> Offset {
   if beast.kind is :calf { trail_x + lee_offset } else { trail_x }
 }
 
@@ -103,7 +102,7 @@ pub fn next_resolve(beast: Animal, animals: [Animal]) -> Size {
 
 // Returns the line that a swimmer tries to keep, or none if it's hesitating or ahead of the trail.
 // Close to the far bank, it makes for the nearest part of the ramp.
-pub fn line_for(beast: Animal, trail: Trail, stream: River) -> Int? {
+pub fn line_for(beast: Animal, trail: Trail, stream: River) -> Offset? {
   line = trail.aim(beast.place.y).map(x => own_line(beast, x))
   if not can_see_ramp(beast) {
     return if beast.is_hesitating() { none } else { line }
@@ -114,7 +113,7 @@ pub fn line_for(beast: Animal, trail: Trail, stream: River) -> Int? {
 
 // A swimmer leans into the current to keep its line, and crosses with what strength is left. With
 // no line to keep, it turns tail to the water and lets that take it.
-pub fn swim(beast: Animal, line: Int?, current: Speed) -> Stride {
+pub fn swim(beast: Animal, line: Offset?, current: Speed) -> Stride {
   claim result.is_at_most(beast.kind.swim)
 
   if beast.is_spent() { return spent_stride }
@@ -139,9 +138,14 @@ pub fn recover(beast: Animal, stream: River) -> Stride {
 
 // Returns the shove that the animal at `index` gets from those that crowd it.
 pub fn jostle(animals: [Animal], index: Size) -> Stride {
+  proved require index < animals.size <= river.max_herd
+  claim result.is_at_most(river.length)
+
   me = animals[index]
   var shove = Stride {}
   for other_index, other in animals {
+    invariant shove.is_at_most(other_index * (elbow_room / 3))
+
     if other_index == index or other.state != me.state { continue }
     x = me.place.x - other.place.x
     y = (me.place.y - other.place.y) / 2

@@ -5,6 +5,7 @@ const mark_spacing = 2000
 
 // `marks[n]` is where she last swam forward through y = n * `mark_spacing`.
 pub type Trail { marks: List<Along> = [] }
+  claim @marks.size * mark_spacing <= river.width + river.far_bank_depth
 
 pub fn Trail.new() -> Trail { Trail {} }
 
