@@ -1,5 +1,6 @@
 // One attempt at the river, a tick at a time.
 import ./animal { Animal, Stride }
+import ./ending
 import ./heading { Arrow, Heading }
 import ./herd
 import ./river { Along, Place, River, Speed }
@@ -117,7 +118,7 @@ fn Crossing.stride(self, index: Size, current: Speed, dares: Bool) -> Stride {
 spec fn is_lawful_step(before: Animal, after: Animal, animals: [Animal], stream: River) -> Bool {
   is_same_animal = after.kind == before.kind and after.threshold == before.threshold
   has_seen_enough = herd.seen_to_have_gone(animals, before.place, stream.sight) >= before.threshold
-  is_same_animal and match (before.state, after.state) {
+  is_same_animal and after.stamina <= before.stamina and match (before.state, after.state) {
     (:waiting, :waiting) | (:swimming, :swimming) | (:landed, :landed) => true
     (:swept, :swept) => after.washed_up_at == before.washed_up_at
     (:waiting, :swimming) => has_seen_enough
@@ -156,6 +157,10 @@ fn Crossing.next_for(self, index: Size) -> Animal {
   claim result.is_where_it_says(@stream.ramp_end)
   claim if @animals[index].state == :swimming { @carries(index, result) }
   claim if index == 0 { @carries_cow(result) }
+  claim if index > 0 and ending.is_foremost(@animals, index) {
+    ending.makes_headway(@animals[index], result)
+  }
+
   claim if index == 0 and @animals[0].state == :waiting and @heading.across <= 0 {
     result.state == :waiting
   }
@@ -192,8 +197,19 @@ pub fn Crossing.tick(edit self) {
     @animals[0].state == :waiting
   }
 
+  // Once she's out of the river for good, each tick brings the end nearer.
+  claim if (old @animals)[0].state is :landed | :swept and not (old self).is_settled() {
+    ending.way_to_go(@animals) < ending.way_to_go(old @animals)
+  }
+
   cow_was_at = @cow().place
+  spec before = @animals
+  spec is_ending = @cow().is_out() and not @is_settled()
   @animals = List.filled_by(@animals.size, index => @next_for(index))
+  prove if is_ending { ending.way_to_go(@animals) < ending.way_to_go(before) } by {
+    ending.draws_nearer(before, @animals)
+  }
+
   if @cow().state is :swimming { @trail.record(cow_was_at, @cow().place) }
   @ticks += 1
   if @ticks % river.ticks_per_rise == 0 { @stream.rise() }

@@ -1,5 +1,6 @@
 // Where each animal tries to go. These are only wishes: `Animal.moved` decides what comes of them.
 import ./animal { Animal, Stride }
+import ./ending
 import ./heading { Heading }
 import ./river { Along, Offset, Place, River, Speed, ramp_margin }
 import ./trail { Trail }
@@ -28,6 +29,7 @@ const elbow_room = 1000
 // Returns a stride of this speed in the direction of (x, y).
 fn toward(x: Offset, y: Offset, speed: Speed) -> Stride {
   claim result.is_at_most(speed)
+  claim if x >= 0 { result.x >= 0 }
 
   distance = (x * x + y * y).isqrt()
   prove x.abs() <= distance and y.abs() <= distance
@@ -140,11 +142,13 @@ pub fn recover(beast: Animal, stream: River) -> Stride {
 pub fn jostle(animals: [Animal], index: Size) -> Stride {
   proved require index < animals.size <= river.max_herd
   claim result.is_at_most(river.length)
+  claim if ending.is_foremost(animals, index) { result.x >= 0 }
 
   me = animals[index]
   var shove = Stride {}
   for other_index, other in animals {
     invariant shove.is_at_most(other_index * (elbow_room / 3))
+    invariant if ending.is_foremost(animals, index) { shove.x >= 0 }
 
     if other_index == index or other.state != me.state { continue }
     x = me.place.x - other.place.x
