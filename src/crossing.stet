@@ -121,12 +121,20 @@ spec fn is_lawful_step(before: Animal, after: Animal, animals: [Animal], stream:
   is_same_animal and after.stamina <= before.stamina and match (before.state, after.state) {
     (:waiting, :waiting) | (:swimming, :swimming) | (:landed, :landed) => true
     (:swept, :swept) => after.washed_up_at == before.washed_up_at
-    (:waiting, :swimming) => has_seen_enough
+    (:waiting, :swimming) => has_seen_enough and before.qualms == 0
     (:swimming, :waiting) => before.kind == :old_cow
-    (:swimming, :landed) => stream.ramp_start <= after.place.x < stream.ramp_end
+    (:swimming, :landed) =>
+      stream.ramp_start <= after.place.x < stream.ramp_end and before.stamina > 0
     (:swimming, :swept) => after.place.x >= stream.ramp_end and after.washed_up_at == after.place.x
     else => false
   }
+}
+
+// One that waits loses a qualm in each tick that it sees enough others go, and in no other.
+spec fn Crossing.emboldens(self, index: Size, after: Animal) -> Bool {
+  before = @animals[index]
+  seen = herd.seen_to_have_gone(@animals, before.place, @stream.sight)
+  after.qualms == if seen >= before.threshold { max(before.qualms - 1, 0) } else { before.qualms }
 }
 
 // A swimmer is carried and tired by the current where it is, as the swimmers have slowed it.
@@ -136,6 +144,16 @@ spec fn Crossing.carries(self, index: Size, after: Animal) -> Bool {
   stride = @stride(index, current, herd.dares(before, @animals, @stream))
   after.place.x == (before.place.x + stride.x + current).clamp(0, river.length - 1)
     and after.stamina == max(before.stamina - 20 - current / 2 - max(-stride.x, 0), 0)
+    and comes_out_when_due(before, after, before.place.y + stride.y, @stream)
+}
+
+// Nobody is counted out before it has swum the river or reached the bend, and nobody who gets to
+// the ramp with strength left is turned away. `y` is how far over its stroke takes it.
+spec fn comes_out_when_due(before: Animal, after: Animal, y: Int, stream: River) -> Bool {
+  has_footing =
+    after.place.x >= stream.ramp_end or (after.place.x >= stream.ramp_start and before.stamina > 0)
+  (after.state is :landed | :swept)
+    == (after.place.x == river.length - 1 or (y >= river.width and has_footing))
 }
 
 // What the player feels of that, said without her stride. Headed straight over or back, the old cow
@@ -155,6 +173,7 @@ fn Crossing.next_for(self, index: Size) -> Animal {
   require index < @animals.size
   claim is_lawful_step(@animals[index], result, @animals, @stream)
   claim result.is_where_it_says(@stream.ramp_end)
+  claim if @animals[index].state == :waiting { @emboldens(index, result) }
   claim if @animals[index].state == :swimming { @carries(index, result) }
   claim if index == 0 { @carries_cow(result) }
   claim if index > 0 and ending.is_foremost(@animals, index) {
@@ -183,7 +202,11 @@ pub fn Crossing.tick(edit self) {
     }
 
   claim every index in 0..@animals.size {
-    if (old @animals)[index].state == :swimming { (old self).carries(index, @animals[index]) }
+    match (old @animals)[index].state {
+      :waiting => (old self).emboldens(index, @animals[index])
+      :swimming => (old self).carries(index, @animals[index])
+      :landed | :swept => true
+    }
   }
 
   claim (old self).carries_cow(@animals[0])

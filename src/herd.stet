@@ -70,6 +70,8 @@ pub fn gone_in_sight(animals: [Animal], place: Place, stream: River) -> Size {
 }
 
 pub fn dares(beast: Animal, animals: [Animal], stream: River) -> Bool {
+  claim result == (seen_to_have_gone(animals, beast.place, stream.sight) >= beast.threshold)
+
   gone_in_sight(animals, beast.place, stream) >= beast.threshold
 }
 
