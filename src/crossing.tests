@@ -149,3 +149,30 @@ test "it isn't over while the old cow could still lead, or while even one is swi
   crossing.animals[last].place.y = 0
   expect not crossing.is_over()
 }
+
+test "the herd walks to the old cow, and once she has left, ambles to where she went in" {
+  var crossing = Crossing.new(River { ..river.mara, adults: 1, calves: 0 }, 1)
+  crossing.animals[1].place = Place { x: 20_000, y: -1500 }
+  expect crossing.toll_on(1) == (400, 0)
+
+  // She goes in upstream of the adult, and is then carried past it, out of its sight.
+  crossing.animals[0].place = Place { x: 5000, y: -1 }
+  crossing.steer(:up)
+  crossing.tick()
+  crossing.animals[0].place = Place { x: 60_000, y: 12_000 }
+  expect crossing.toll_on(1) == (-100, 0)
+}
+
+test "an animal that has seen enough goes in, and she can swim back to the bank for the rest" {
+  var crossing = Crossing.new(River { ..river.mara, adults: 1, calves: 0 }, 1)
+  crossing.animals[1].place = Place { x: 52_000, y: -3000 }
+  crossing.steer(:up)
+  crossing.run(5)
+  crossing.hold()
+  crossing.run(60)
+  expect crossing.animals[1].state == :swimming
+
+  crossing.steer(:down)
+  crossing.run(10)
+  expect crossing.cow().state == :waiting and not crossing.is_over()
+}

@@ -28,3 +28,14 @@ test "a seed decides the herd" {
   expect gather(river.mara, 1) == gather(river.mara, 1)
   expect gather(river.mara, 1) != gather(river.mara, 2)
 }
+
+test "each animal watches a while before it goes, and the timid longest" (seed: Int) {
+  followers = gather(river.mara, seed).filter(beast => beast.kind != :old_cow)
+  expect followers.all(beast => beast.qualms > 0)
+
+  // Qualms are drawn at random, so only the two ends of the herd are sure to be in order.
+  boldest = followers.filter(beast => beast.threshold == 1)
+  most_timid = followers.filter(beast => beast.threshold >= 8)
+  expect not most_timid.is_empty()
+  expect boldest.all(bold => most_timid.all(timid => bold.qualms <= timid.qualms))
+}

@@ -6,3 +6,7 @@ test "the current is fastest in midstream, and there's none on land" {
   expect current_at(0) < current_at(width / 4) < current_at(width / 2)
   expect current_at(-1) == 0 and current_at(width) == 0
 }
+
+test "sight is shorter at the Grumeti" {
+  expect route.map(stream => stream.sight) == [9000, 7500, 9000]
+}

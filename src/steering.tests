@@ -23,3 +23,34 @@ test "two animals on one spot are shoved apart" {
   pair = [swimmer(500, 1), swimmer(500, 1)]
   expect jostle(pair, 0).x < 0 < jostle(pair, 1).x
 }
+
+test "a swimmer hesitates after three seconds behind a gap, until the old cow swims into it" {
+  var me = swimmer(8000, animal.full_resolve), cut_off = 0s
+  while not me.is_hesitating() {
+    me.resolve = next_resolve(me, [me])
+    cut_off += river.tick
+  }
+
+  expect cut_off == 3s
+  var cow = Animal { ..swimmer(10_000, 0), kind: :old_cow }
+  cow.resolve = next_resolve(cow, [cow, me])
+  me.resolve = next_resolve(me, [cow, me])
+  expect not me.is_hesitating()
+}
+
+test "calves keep just downstream of her line, and nobody has a line ahead of her" {
+  var trail = Trail.new()
+  trail.record(Place { x: 20_000, y: -1 }, Place { x: 20_000, y: 0 })
+  expect line_for(Animal { ..swimmer(500, 1), kind: :calf }, trail, river.mara) == 22_500
+  expect line_for(swimmer(2000, animal.full_resolve), trail, river.mara) is none
+}
+
+test "a spent swimmer goes with the water, whatever its line or the player's heading" (
+  line: Offset?,
+  heading: Heading,
+  current: Speed,
+) {
+  spent = Animal { ..swimmer(8000, 1), stamina: 0 }
+  expect swim(spent, line, current) == spent_stride
+  expect lead(Animal { ..spent, kind: :old_cow }, heading, current) == spent_stride
+}
