@@ -50,3 +50,20 @@ test "a leader who dashes off is told of the gap" {
 }
 
 test "all advice fits on a line" { expect each(Advice.all).words.char_count() <= 80 }
+
+test "a leader who swims out alone is told to go back, and then that she's spent" {
+  var crossing = Crossing.new(river.River { ..river.sand, adults: 0, calves: 1 }, 1)
+  crossing.steer(:up)
+  expect next_advice(edit crossing) == :draw_them_in
+  expect next_advice(edit crossing) == :go_back
+  crossing.hold()
+  expect next_advice(edit crossing) == :spent
+}
+
+test "once she's out, the player is told to watch until the last swimmer is out too" {
+  var crossing = coached_into_water()
+  while not crossing.cow().is_out() { crossing.tick() }
+
+  expect advise(crossing) == :watch and crossing.tally().swimming > 0
+  expect next_advice(edit crossing) == :over and crossing.tally().swimming == 0
+}

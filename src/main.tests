@@ -35,3 +35,15 @@ test "it says so if there's no terminal" {
   Terminal.attached = false
   expect main() == 1 and Log.lines.any(line => line.contains("can't use the terminal"))
 }
+
+test "--seed chooses the herd" {
+  run_as_written()
+  Env.arguments = ["--seed", "4321"]
+  Stdin.after(1s, "q")
+  expect main() == 0 and Stdout.out.contains("herd 4321")
+}
+
+test "a seed that isn't a number is refused" {
+  Env.arguments = ["--seed", each("many", "-1")]
+  expect main() == 2
+}

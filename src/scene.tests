@@ -75,3 +75,12 @@ test "a hesitating adult and a calf in trouble look as the help says" {
   expect style_of(Animal { ..calf, state: :swept }) == swept_style
   expect style_of(Animal { ..calf, state: :landed, stamina: 0 }) == calf_style
 }
+
+test "the line that the old cow took is marked in each row of the water" {
+  crossing = under_way(River { ..river.mara, adults: 0, calves: 0 }, 300)
+  cells = picture(crossing)
+  expect crossing.trail.places().size == 12
+  for place in crossing.trail.places() {
+    expect cells[row_at(place.y)][place.x / 1000].glyph == ':'
+  }
+}

@@ -90,6 +90,9 @@ test "the result shows who reached the ramp and who washed up, and r starts agai
     .contains("Calves                   0                       12                  0")
   expect player.screen().contains("Washed up: Amani ")
     and not player.screen().contains("At the ramp")
+  amani = player.app.crossing.animals.first_where(beast => beast.kind == :calf)
+  x = amani?.washed_up_at else panic("the first calf didn't wash up")
+  expect player.screen().contains("Amani {(x - river.sand.ramp_end) / 1000 + 1}m")
   player.press("r")
   expect player.app.crossing == App.new(1).crossing
 }
@@ -170,4 +173,40 @@ test "the status line counts the whole herd all through a crossing" {
 
     expect player.screen().lines()[0].contains(" {counts.join("  ")} ")
   }
+}
+
+test "each steering key points her its way, and the status line shows it" {
+  (keys, symbol) = each(
+    (["\x1b[A", "w"], "↑"),
+    (["\x1b[B", "s"], "↓"),
+    (["\x1b[C", "d"], "→"),
+    (["\x1b[D", "a"], "←"),
+  )
+  var player = Player.new()
+  player.press(each(keys))
+  expect player.screen().lines()[0].contains("@ {symbol} ")
+}
+
+test "p or ? pauses, steering does nothing then, and any of four keys plays on" {
+  var player = Player.new()
+  player.press(each("p", "?"))
+  player.press("w")
+  player.wait(3)
+  expect player.app.crossing == App.new(1).crossing
+  player.press(each("\r", " ", "p", "?"))
+  player.wait(3)
+  expect player.app.crossing.ticks == 3
+}
+
+test "the status line shows the river rising and the old cow tiring, at ten ticks a second" {
+  var player = Player.new()
+  expect player.screen().starts_with("Sand River 1.65 m/s")
+  expect player.screen().lines()[0].ends_with("████████")
+  player.press("w")
+  player.wait(10)
+  player.press(" ")
+  player.wait(190)
+  expect player.app.crossing.ticks == 200 and player.screen().starts_with("Sand River 1.75 m/s")
+  expect 75_000 < player.app.crossing.cow().stamina <= 87_500
+  expect player.screen().lines()[0].ends_with("███████░")
 }
