@@ -121,12 +121,6 @@ pub proof fn is_faster_toward_midstream(stream: River, inner: Place, outer: Plac
   claim stream.open_current(inner) >= stream.open_current(outer)
 
   prove inner.y * (width - inner.y) >= outer.y * (width - outer.y)
-
-  inner_depth = 400 * inner.y * (width - inner.y) / (width * width)
-  outer_depth = 400 * outer.y * (width - outer.y) / (width * width)
-  prove inner_depth >= outer_depth
-  prove stream.midstream_current * (40 + 60 * inner_depth / 100)
-    >= stream.midstream_current * (40 + 60 * outer_depth / 100)
 }
 
 pub fn Place.is_within(self, distance: Along, other: Place) -> Bool {

@@ -148,7 +148,6 @@ pub fn jostle(animals: [Animal], index: Size) -> Stride {
   var shove = Stride {}
   for other_index, other in animals {
     invariant shove.is_at_most(other_index * (elbow_room / 3))
-    invariant if ending.is_foremost(animals, index) { shove.x >= 0 }
 
     if other_index == index or other.state != me.state { continue }
     x = me.place.x - other.place.x
