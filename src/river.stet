@@ -116,8 +116,8 @@ pub fn River.open_current(self, place: Place) -> Speed {
 // Open water has no slack patches of its own: it's the same all along the river, and never slower
 // nearer to midstream.
 pub proof fn is_faster_toward_midstream(stream: River, inner: Place, outer: Place) {
-  require (inner.y - width / 2).abs() <= (outer.y - width / 2).abs() and outer.is_in_water()
-  require inner.is_in_water()
+  require 0 <= inner.y < width and 0 <= outer.y < width
+  require (inner.y - width / 2).abs() <= (outer.y - width / 2).abs()
   claim stream.open_current(inner) >= stream.open_current(outer)
 
   prove inner.y * (width - inner.y) >= outer.y * (width - outer.y)
