@@ -9,11 +9,13 @@
 2. An animal enters the water only when enough of the neighbors that it can see have gone to meet
    its own threshold. So nobody goes before the old cow, and she goes only when I steer her in.
 3. Shelter comes from where the swimmers actually are: the water is slower just downstream of a
-   swimmer, and nowhere else.
+   swimmer, and nowhere else. That's the current that carries every animal, and that the screen shows.
 4. The result is true: whoever is counted as landed came out at the ramp, whoever is counted as
-   swept away came out farther down, and neither changes afterward.
+   swept away came out farther down, and neither changes afterward. It leaves nobody out, and isn't
+   shown while anyone's fate could still change.
 5. How I lead matters: a dense, slanting column gets calves across that a thin or broken one loses.
 6. Once the old cow is out of the river for good, the crossing comes to an end.
+7. During a crossing only the river's current changes: never the ramp, or how far an animal sees.
 
 ## Other rules
 - An animal sees everything within a fixed distance, which is shorter at the Grumeti. Bodies don't
@@ -24,7 +26,7 @@
 - A swimmer hesitates and drifts if it gets ahead of her line, or if a gap has cut it off from her
   and from the ramp for three seconds. She can mend a gap by swimming into it.
 - Swimming is tiring, and more so in fast water or against it. A spent animal can't climb the ramp,
-  and washes up below it. Nobody drowns: whoever reaches the edge of the screen washes up there.
+  and washes up below it. Nobody drowns: whoever reaches the downstream edge washes up there.
 - Holding her place costs the old cow strength, and she still drifts in water that's faster than
   she can swim.
 - Only the old cow can return to the near bank. She gets no strength back there.

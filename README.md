@@ -35,19 +35,41 @@ boldest, and then lead them over without leaving them behind or letting them pas
 under the river says what to do next.
 
 ## What's proved
-- The waiting, swimming, landed and swept away always add up to the whole herd.
-- An animal enters the water only when as many as its threshold, of those within its sight, have
-  gone. While all are on the bank, only the old cow can go, and only if she's headed for the water.
-- Running water is slower wherever there's a swimmer just upstream, and nowhere else. Adding a
-  body never makes it faster.
-- An animal is counted as landed only if it came out at the ramp, and as swept away only if it came
-  out farther down. Neither changes afterward.
+Each of these holds for any herd, river and steering, and says where its proof stops.
+
+- **The count.** The waiting, swimming, landed and swept away are each counted truly, and always
+  add up to the whole herd.
+- **Going in.** An animal enters the water only when as many as its threshold, of those within its
+  sight, have gone, and it has watched that for long enough. While all are on the bank, only the
+  old cow can go, and only if she's headed for the water. That an animal then does go is only tested.
+- **Shelter.** Running water is slower wherever there's a swimmer just upstream, and nowhere else.
+  Adding a body never makes it faster, and makes no difference outside that body's wake. The shade
+  and the dots for a patch of water come from that same current. How much slower it is, and putting
+  each patch on the screen, are only tested.
+- **Being carried.** That current is the one that carries and tires every swimmer, the old cow too.
+  Beyond that, a swimmer moves only by its neighbors' shoves and by a stroke that's no faster, along
+  the river or across it, than it can swim. Nobody gets strength back. Which way the herd's swimmers
+  stroke is only tested.
+- **The river.** Open water runs fastest in midstream, and not at all on land. It rises a step at a
+  time to its crest, and nothing else about it, such as the ramp or how far an animal sees, changes
+  during a crossing.
+- **Coming out.** An animal is counted as landed only if it came out at the ramp, and as swept away
+  only if it came out farther down. Neither changes afterward, and nor does the place where it
+  washed up. One that gets to the ramp with strength left always lands, and a spent one never does.
+- **The end.** A crossing is over just when the old cow is out and nobody is swimming, and nobody's
+  fate changes after that. Once she's out, it always comes to that end. How soon is only tested.
+- **The result.** Its counts for the cow, the adults and the calves are true and leave nobody out,
+  each list of names is as long as its count of calves, and the rating follows the share of calves
+  at the ramp. The names, the distances and drawing the card are only tested.
+- **No panics.** No index, sum or range in the game's own code can fail. The one exception is the
+  count of ticks, which is checked as the game runs. The terminal libraries aren't covered.
 
 ## What's only tested
 - That the animals do follow, and that shelter spares the calves. A scripted leader saves at least
   80% of them on each river. On the hardest, it loses far more if it goes straight across, goes
   before the herd has bunched, dashes ahead or hesitates.
-- That a crossing ends once the cow goes over, however she was steered.
-- The keys, the advice, and that the screen and the result show the right counts and names.
-
-Arithmetic and indexes that aren't proved safe are checked as the game runs.
+- That a crossing ends within 150 seconds of sending the cow over, after random steering.
+- How the herd gathers, keeps to her line and hesitates behind a gap.
+- The screen. The water, the animals and the ramp are read back cell by cell, and the result card
+  word for word, for generated mixes of fates.
+- The keys, pausing, the status line, the advice and `--seed`.
