@@ -47,9 +47,9 @@ Each of these holds for any herd, river and steering, and says where its proof s
   and the dots for a patch of water come from that same current. How much slower it is, and putting
   each patch on the screen, are only tested.
 - **Being carried.** That current is the one that carries and tires every swimmer, the old cow too.
-  Beyond that, a swimmer moves only by its neighbors' shoves and by a stroke that's no faster, along
-  the river or across it, than it can swim. Nobody gets strength back. Which way the herd's swimmers
-  stroke is only tested.
+  Until it comes out, a swimmer otherwise moves only by its neighbors' shoves and by a stroke that's
+  no faster, along the river or across it, than it can swim. Nobody gets strength back. Which way
+  the herd's swimmers stroke is only tested.
 - **The river.** Open water runs fastest in midstream, and not at all on land. It rises a step at a
   time to its crest, and nothing else about it, such as the ramp or how far an animal sees, changes
   during a crossing.

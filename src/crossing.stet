@@ -142,9 +142,11 @@ spec fn Crossing.carries(self, index: Size, after: Animal) -> Bool {
   before = @animals[index]
   current = shelter.current_at(@animals, before.place, @stream)
   stride = @stride(index, current, herd.dares(before, @animals, @stream))
+  y = before.place.y + stride.y
   after.place.x == (before.place.x + stride.x + current).clamp(0, river.length - 1)
+    and (after.state != :swimming or after.place.y == y.clamp(0, river.width - 1))
     and after.stamina == max(before.stamina - 20 - current / 2 - max(-stride.x, 0), 0)
-    and comes_out_when_due(before, after, before.place.y + stride.y, @stream)
+    and comes_out_when_due(before, after, y, @stream)
 }
 
 // Nobody is counted out before it has swum the river or reached the bend, and nobody who gets to
