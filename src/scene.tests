@@ -84,3 +84,13 @@ test "the line that the old cow took is marked in each row of the water" {
     expect cells[row_at(place.y)][place.x / 1000].glyph == ':'
   }
 }
+
+test "the first adult to get ahead of her line is drawn as hesitating" {
+  var crossing = under_way(river.mara, 5)
+  crossing.hold()
+  while crossing.animals.all(beast => beast.place.y < 2000) { crossing.tick() }
+
+  first = crossing.animals.max_by(beast => beast.place.y) else panic("the herd is empty")
+  expect first.kind == :adult and crossing.trail.aim(first.place.y) is none
+  expect picture(crossing)[row_at(first.place.y)][first.place.x / 1000].glyph == '?'
+}
