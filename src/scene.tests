@@ -1,4 +1,5 @@
 // These read the painted frame cell by cell, and work out each cell's place for themselves.
+import ./heading { Arrow }
 
 data Seen { glyph: Char, background: Color }
 
@@ -93,4 +94,34 @@ test "the first adult to get ahead of her line is drawn as hesitating" {
   first = crossing.animals.max_by(beast => beast.place.y) else panic("the herd is empty")
   expect first.kind == :adult and crossing.trail.aim(first.place.y) is none
   expect picture(crossing)[row_at(first.place.y)][first.place.x / 1000].glyph == '?'
+}
+
+// A key, and how many ticks pass after it. With no arrow, the key is space.
+data Move { arrow: Arrow?, ticks: Pause }
+type Pause = Int where 10 <= it <= 50
+
+// The rule as NOTES.md gives it, worded apart from the code.
+fn should_hesitate(beast: Animal, crossing: Crossing) -> Bool {
+  is_ahead_of_line = beast.place.y >= 2000 * crossing.trail.places().size
+  beast.state == :swimming and beast.place.y < 20_000 and (is_ahead_of_line or beast.resolve == 0)
+}
+
+test "however she's steered, an adult is drawn as ? just when it hesitates" (moves: [Move; 4]) {
+  set_time_limit(120s)
+  var crossing = under_way(River { ..river.sand, adults: 24, calves: 0 }, 40)
+  for move in moves {
+    if move.arrow is some(arrow) { crossing.steer(arrow) } else { crossing.hold() }
+    for _ in 0..move.ticks { crossing.tick() }
+
+    for row, line in picture(crossing) {
+      for column, cell in line {
+        if cell.glyph is not 'M' | '?' { continue }
+        expect crossing.animals.any(
+          beast => row_at(beast.place.y) == row
+            and beast.place.x / 1000 == column
+            and should_hesitate(beast, crossing) == (cell.glyph == '?')
+        )
+      }
+    }
+  }
 }
