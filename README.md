@@ -10,7 +10,7 @@ in the slack. A gap sweeps them away. There are three rivers, and each takes abo
                                ~~ MMM..                        M m  adults, bold and timid
         ~~~~                  ~~MMM...    ~~                   o    calves
                   ~~          MMM.o.                           ...  slack water
-    ~~                      MMMMoo..    ~~                     ?    a swimmer who hesitates
+    ~~                      MMMMoo..    ~~                     ?    an adult who hesitates
                     ~~  ~MMMMoo..
                        m mmmmmmm
 

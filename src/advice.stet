@@ -40,7 +40,7 @@ fn in_water(crossing: Crossing) -> Advice {
     beast => beast.state == :swimming and crossing.trail.aim(beast.place.y) is none
   )
   if is_overtaken { return :swim_on }
-  if crossing.animals.any(beast => beast.is_hesitating()) { :close_gap } else { :lead }
+  if crossing.animals.any(beast => beast.is_cut_off()) { :close_gap } else { :lead }
 }
 
 pub fn advise(crossing: Crossing) -> Advice {

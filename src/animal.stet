@@ -51,7 +51,9 @@ pub fn Animal.is_spent(self) -> Bool { @stamina == 0 }
 
 pub fn Animal.is_bold(self) -> Bool { @kind != :calf and @threshold <= 2 }
 
-pub fn Animal.is_hesitating(self) -> Bool { @state == :swimming and @resolve == 0 }
+pub fn Animal.is_following(self) -> Bool { @kind != :old_cow and @state == :swimming }
+
+pub fn Animal.is_cut_off(self) -> Bool { @state == :swimming and @resolve == 0 }
 
 pub fn Animal.is_out(self) -> Bool { @state is :landed | :swept }
 

@@ -60,6 +60,11 @@ pub fn Crossing.current_at(self, place: Place) -> Speed {
   shelter.current_at(@animals, place, @stream)
 }
 
+// A follower hesitates when it has no line to keep: it's ahead of hers, or a gap has cut it off.
+pub fn Crossing.is_hesitating(self, beast: Animal) -> Bool {
+  beast.is_following() and steering.line_for(beast, @trail, @stream) is none
+}
+
 // Whoever is still waiting by then has nobody left to follow.
 pub fn Crossing.is_over(self) -> Bool {
   claim result == @is_settled()

@@ -109,10 +109,10 @@ fn put_on_ground(edit frame: Frame, crossing: Crossing, place: Place, glyph: Str
   frame.put(column, row, glyph, Style { ..style, background })
 }
 
-fn glyph_of(beast: Animal) -> Str {
+fn glyph_of(beast: Animal, crossing: Crossing) -> Str {
   match beast.kind {
     :old_cow => "@"
-    :adult if beast.is_hesitating() => "?"
+    :adult if crossing.is_hesitating(beast) => "?"
     :adult => if beast.state is :waiting and not beast.is_bold() { "m" } else { "M" }
     :calf => "o"
   }
@@ -130,12 +130,12 @@ fn prominence(beast: Animal) -> Int {
 pub const calf_style = Style { color: :rgb(255, 214, 70), bold: true }
 pub const swept_style = Style { color: :rgb(255, 110, 96), bold: true }
 
-fn style_of(beast: Animal) -> Style {
+fn style_of(beast: Animal, glyph: Str) -> Style {
   if beast.state is :swept or (beast.state is :swimming and beast.is_spent()) { return swept_style }
 
   match beast.kind {
     :old_cow => Style { color: :rgb(255, 255, 255), bold: true }
-    :adult => Style { color: :rgb(206, 200, 192), bold: glyph_of(beast) == "M" }
+    :adult => Style { color: :rgb(206, 200, 192), bold: glyph == "M" }
     :calf => calf_style
   }
 }
@@ -153,6 +153,7 @@ pub fn paint(edit frame: Frame, crossing: Crossing) {
   }
 
   for beast in crossing.animals.sorted_by(prominence) {
-    put_on_ground(edit frame, crossing, beast.place, glyph_of(beast), style_of(beast))
+    glyph = glyph_of(beast, crossing)
+    put_on_ground(edit frame, crossing, beast.place, glyph, style_of(beast, glyph))
   }
 }

@@ -64,17 +64,19 @@ test "the ramp is drawn just where it can be climbed, with the cliff above it" {
 }
 
 test "a hesitating adult and a calf in trouble look as the help says" {
+  crossing = under_way(river.mara, 5)
   place = Place { x: 0, y: 0 }
   adult = Animal { kind: :adult, threshold: 3, place, stamina: 1 }
-  expect glyph_of(adult) == "m" and glyph_of(Animal { ..adult, threshold: 2 }) == "M"
-  expect glyph_of(Animal { ..adult, state: :swimming }) == "M"
-  expect glyph_of(Animal { ..adult, state: :swimming, resolve: 0 }) == "?"
+  expect glyph_of(adult, crossing) == "m"
+    and glyph_of(Animal { ..adult, threshold: 2 }, crossing) == "M"
+  expect glyph_of(Animal { ..adult, state: :swimming }, crossing) == "M"
+  expect glyph_of(Animal { ..adult, state: :swimming, resolve: 0 }, crossing) == "?"
 
   calf = Animal { ..adult, kind: :calf, state: :swimming }
-  expect style_of(calf) == calf_style
-  expect style_of(Animal { ..calf, stamina: 0 }) == swept_style
-  expect style_of(Animal { ..calf, state: :swept }) == swept_style
-  expect style_of(Animal { ..calf, state: :landed, stamina: 0 }) == calf_style
+  expect style_of(calf, "o") == calf_style
+  expect style_of(Animal { ..calf, stamina: 0 }, "o") == swept_style
+  expect style_of(Animal { ..calf, state: :swept }, "o") == swept_style
+  expect style_of(Animal { ..calf, state: :landed, stamina: 0 }, "o") == calf_style
 }
 
 test "the line that the old cow took is marked in each row of the water" {

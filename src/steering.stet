@@ -102,12 +102,12 @@ pub fn next_resolve(beast: Animal, animals: [Animal]) -> Size {
   max(best - 1, 0)
 }
 
-// Returns the line that a swimmer tries to keep, or none if it's hesitating or ahead of the trail.
+// Returns the line that a swimmer tries to keep, or none if it's cut off or ahead of the trail.
 // Close to the far bank, it makes for the nearest part of the ramp.
 pub fn line_for(beast: Animal, trail: Trail, stream: River) -> Offset? {
   line = trail.aim(beast.place.y).map(x => own_line(beast, x))
   if not can_see_ramp(beast) {
-    return if beast.is_hesitating() { none } else { line }
+    return if beast.is_cut_off() { none } else { line }
   }
 
   (line else beast.place.x).clamp(stream.ramp_start + ramp_margin, stream.ramp_end - ramp_margin)

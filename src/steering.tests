@@ -26,7 +26,7 @@ test "two animals on one spot are shoved apart" {
 
 test "a swimmer hesitates after three seconds behind a gap, until the old cow swims into it" {
   var me = swimmer(8000, animal.full_resolve), cut_off = 0s
-  while not me.is_hesitating() {
+  while not me.is_cut_off() {
     me.resolve = next_resolve(me, [me])
     cut_off += river.tick
   }
@@ -35,7 +35,7 @@ test "a swimmer hesitates after three seconds behind a gap, until the old cow sw
   var cow = Animal { ..swimmer(10_000, 0), kind: :old_cow }
   cow.resolve = next_resolve(cow, [cow, me])
   me.resolve = next_resolve(me, [cow, me])
-  expect not me.is_hesitating()
+  expect not me.is_cut_off()
 }
 
 test "calves keep just downstream of her line, and nobody has a line ahead of her" {
