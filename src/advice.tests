@@ -67,3 +67,61 @@ test "once she's out, the player is told to watch until the last swimmer is out 
   expect advise(crossing) == :watch and crossing.tally().swimming > 0
   expect next_advice(edit crossing) == :over and crossing.tally().swimming == 0
 }
+
+// She leads the boldest out, and then swims back to the bank.
+fn back_on_bank() -> Crossing {
+  var crossing = coached_into_water()
+  crossing.hold()
+  while crossing.tally().swimming < 5 { crossing.tick() }
+
+  crossing.steer(:down)
+  while crossing.cow().state == :swimming { crossing.tick() }
+
+  crossing.hold()
+  crossing
+}
+
+test "a leader who leaves her followers in the river isn't told that nobody has gone" {
+  expect advise(back_on_bank()) is not :go_upstream | :gather | :plunge
+}
+
+test "a leader who has swum back past the head of the column is told to swim on" {
+  var crossing = coached_into_water()
+  while crossing.cow().place.y < 12_000 { crossing.tick() }
+
+  crossing.steer(:down)
+  while crossing.cow().place.y > 2500 { crossing.tick() }
+
+  cut_off = crossing.animals.filter(beast => crossing.is_hesitating(beast))
+  expect not cut_off.is_empty() and cut_off.all(beast => beast.place.y > 2500)
+  expect advise(crossing) == :swim_on
+}
+
+// She keeps the column whole, and then holds just short of the far bank.
+fn nearly_over() -> Crossing {
+  var crossing = coached_into_water()
+  while crossing.cow().place.y < 21_000 {
+    crossing.hold()
+    if advise(crossing) is :lead | :swim_on { crossing.steer(:up) }
+    crossing.tick()
+  }
+
+  crossing.hold()
+  crossing
+}
+
+test "a leader who's last in the river isn't told about a column that has left it" {
+  var crossing = nearly_over()
+  while crossing.tally().swimming > 1 { crossing.tick() }
+
+  expect crossing.cow().state == :swimming and not crossing.cow().is_spent()
+  expect advise(crossing) is not :lead
+}
+
+test "those that pass her in sight of the ramp aren't said to have no line" {
+  var crossing = nearly_over()
+  while crossing.animals.all(beast => beast.place.y < 22_000) { crossing.tick() }
+
+  expect not crossing.animals.any(beast => crossing.is_hesitating(beast))
+  expect advise(crossing) == :lead
+}
