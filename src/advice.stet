@@ -1,4 +1,5 @@
 // A line of coaching for whatever is happening now.
+import ./animal { Animal }
 import ./crossing { Crossing }
 
 pub table Advice | words: Str                                     | is_urgent: Bool {
@@ -43,7 +44,37 @@ fn in_water(crossing: Crossing) -> Advice {
   if crossing.animals.any(beast => beast.is_cut_off()) { :close_gap } else { :lead }
 }
 
+// One that hesitates, and that she could still save.
+spec fn needs_her(beast: Animal, crossing: Crossing) -> Bool {
+  crossing.is_hesitating(beast) and beast.stamina > 0
+}
+
+// What each line tells the player about the herd and the old cow.
+spec fn is_true_of(advice: Advice, crossing: Crossing) -> Bool {
+  animals = crossing.animals
+  cow = animals[0]
+  has_column = animals.any(beast => beast.kind != :old_cow and beast.state == :swimming)
+  has_volunteer = animals.any(
+    beast => beast.kind != :old_cow and beast.state == :waiting and beast.threshold <= 1
+  )
+  is_leading = cow.state == :swimming and cow.stamina > 0
+  match advice {
+    :go_upstream | :gather | :plunge => cow.state == :waiting and has_volunteer and not has_column
+    :draw_them_in | :go_back => is_leading and has_volunteer and not has_column
+    :swim_on => is_leading
+      and animals.any(beast => needs_her(beast, crossing) and beast.place.y >= cow.place.y)
+    :close_gap => is_leading
+      and animals.any(beast => needs_her(beast, crossing) and beast.place.y < cow.place.y)
+    :lead => is_leading and has_column and not animals.any(beast => needs_her(beast, crossing))
+    :spent => cow.state == :swimming and cow.stamina == 0
+    :watch => has_column and cow.state != :swimming
+    :over => crossing.is_settled()
+  }
+}
+
 pub fn advise(crossing: Crossing) -> Advice {
+  claim is_true_of(result, crossing)
+
   match crossing.cow().state {
     :waiting => on_bank(crossing)
     :swimming => in_water(crossing)
