@@ -1,6 +1,7 @@
 // A line of coaching for whatever is happening now.
 import ./animal { Animal }
 import ./crossing { Crossing }
+import ./steering
 
 pub table Advice | words: Str                                     | is_urgent: Bool {
   go_upstream    | "The current runs to the right, so walk the herd well upstream of the ramp (←)." | false
@@ -8,9 +9,11 @@ pub table Advice | words: Str                                     | is_urgent: B
   plunge         | "They're bunched, and nobody wants to go first. Plunge (↑)!" | false
   draw_them_in   | "Hold (space) in the shallows until the boldest follow you." | true
   go_back        | "Nobody is following. Swim back (↓) to where they can see you." | true
-  swim_on        | "They're passing you, and have no line to follow. Swim on (↑)!" | true
+  swim_on        | "Those ahead of you have nobody to follow. Swim on (↑)!" | true
   close_gap      | "A gap! Those behind it hesitate (?) and drift. Wait for them, or swim back." | true
   lead           | "Lead them on a slant to the ramp (^), and stay close to the head of the column." | false
+  rejoin         | "They've gone in without you. Plunge (↑) and lead them!" | true
+  cross_alone    | "Nobody is left who would follow you. Cross over (↑) to finish." | false
   spent          | "The old cow is spent, and the river has her." | true
   watch          | "It's up to the herd now."                     | false
   over           | "Press r to try this crossing again, or n for the next river." | false
@@ -30,18 +33,30 @@ fn on_bank(crossing: Crossing) -> Advice {
   if is_bunched { :plunge } else { :gather }
 }
 
-fn in_water(crossing: Crossing) -> Advice {
+// With nobody else in the river, only one who needs no example but hers can start a column.
+fn without_column(crossing: Crossing) -> Advice {
   cow = crossing.cow()
-  if cow.is_spent() { return :spent }
-  if crossing.tally().waiting == crossing.animals.size - 1 {
-    return if cow.place.y < shallows { :draw_them_in } else { :go_back }
+  would_follow = crossing.animals.any(
+    beast => beast.kind != :old_cow and beast.state == :waiting and beast.threshold <= 1
+  )
+  if not would_follow { return :cross_alone }
+  if cow.state is :waiting { return on_bank(crossing) }
+  if cow.place.y < shallows { :draw_them_in } else { :go_back }
+}
+
+fn with_column(crossing: Crossing) -> Advice {
+  cow = crossing.cow()
+  if cow.state is :waiting {
+    // A new plunge would wipe out a line that can take them all the way.
+    return if steering.leads_over(crossing.trail) { :watch } else { :rejoin }
   }
 
-  is_overtaken = crossing.animals.any(
-    beast => beast.state == :swimming and crossing.trail.aim(beast.place.y) is none
-  )
-  if is_overtaken { return :swim_on }
-  if crossing.animals.any(beast => beast.is_cut_off()) { :close_gap } else { :lead }
+  adrift = crossing.animals.filter(beast => crossing.is_hesitating(beast) and not beast.is_spent())
+  if adrift.is_empty() { return :lead }
+  is_overtaken =
+    adrift.any(beast => beast.place.y >= cow.place.y and crossing.trail.aim(beast.place.y) is none)
+  has_gap = adrift.any(beast => beast.place.y < cow.place.y)
+  if has_gap and not is_overtaken { :close_gap } else { :swim_on }
 }
 
 // One that hesitates, and that she could still save.
@@ -66,6 +81,8 @@ spec fn is_true_of(advice: Advice, crossing: Crossing) -> Bool {
     :close_gap => is_leading
       and animals.any(beast => needs_her(beast, crossing) and beast.place.y < cow.place.y)
     :lead => is_leading and has_column and not animals.any(beast => needs_her(beast, crossing))
+    :rejoin => cow.state == :waiting and has_column
+    :cross_alone => (cow.state == :waiting or is_leading) and not has_volunteer and not has_column
     :spent => cow.state == :swimming and cow.stamina == 0
     :watch => has_column and cow.state != :swimming
     :over => crossing.is_settled()
@@ -75,9 +92,12 @@ spec fn is_true_of(advice: Advice, crossing: Crossing) -> Bool {
 pub fn advise(crossing: Crossing) -> Advice {
   claim is_true_of(result, crossing)
 
-  match crossing.cow().state {
-    :waiting => on_bank(crossing)
-    :swimming => in_water(crossing)
-    :landed | :swept => if crossing.is_over() { :over } else { :watch }
+  cow = crossing.cow()
+  if cow.is_out() {
+    return if crossing.is_over() { :over } else { :watch }
   }
+
+  if cow.state is :swimming and cow.is_spent() { return :spent }
+  has_column = crossing.animals.any(beast => beast.is_following())
+  if has_column { with_column(crossing) } else { without_column(crossing) }
 }

@@ -52,7 +52,7 @@ test "a leader who dashes off is told of the gap" {
 test "all advice fits on a line" { expect each(Advice.all).words.char_count() <= 80 }
 
 test "a leader who swims out alone is told to go back, and then that she's spent" {
-  var crossing = Crossing.new(river.River { ..river.sand, adults: 0, calves: 1 }, 1)
+  var crossing = Crossing.new(river.River { ..river.sand, adults: 1, calves: 0, sight: 0 }, 1)
   crossing.steer(:up)
   expect next_advice(edit crossing) == :draw_them_in
   expect next_advice(edit crossing) == :go_back
@@ -81,8 +81,16 @@ fn back_on_bank() -> Crossing {
   crossing
 }
 
-test "a leader who leaves her followers in the river isn't told that nobody has gone" {
-  expect advise(back_on_bank()) is not :go_upstream | :gather | :plunge
+test "a leader who leaves her followers in the river is told to rejoin them" {
+  expect advise(back_on_bank()) == :rejoin
+}
+
+test "she isn't told to plunge again while her line can take them all the way" {
+  var crossing = nearly_over()
+  crossing.steer(:down)
+  while crossing.cow().state == :swimming { crossing.tick() }
+
+  expect crossing.cow().state == :waiting and advise(crossing) == :watch
 }
 
 test "a leader who has swum back past the head of the column is told to swim on" {
@@ -110,12 +118,12 @@ fn nearly_over() -> Crossing {
   crossing
 }
 
-test "a leader who's last in the river isn't told about a column that has left it" {
+test "a leader who's last in the river is told to finish" {
   var crossing = nearly_over()
   while crossing.tally().swimming > 1 { crossing.tick() }
 
   expect crossing.cow().state == :swimming and not crossing.cow().is_spent()
-  expect advise(crossing) is not :lead
+  expect advise(crossing) == :cross_alone
 }
 
 test "those that pass her in sight of the ramp aren't said to have no line" {
