@@ -130,3 +130,25 @@ test "however she's steered, the crossing ends once she goes over, and its resul
 
   expect crossing.tally() == tally
 }
+
+test "a column that crowds onto either end of the ramp goes up it, not up the cliff or the mud" {
+  (stream, entry) = each((river.sand, 26_000), (river.mara, 24_000))
+  var crossing = Crossing.new(stream, 1)
+  point(edit crossing, [:left])
+  while crossing.cow().place.x > entry { crossing.tick() }
+
+  crossing.hold()
+  for _ in 0..90 { crossing.tick() }
+
+  point(edit crossing, [:up])
+  while not crossing.is_over() {
+    crossing.tick()
+    for beast in crossing.animals {
+      if beast.state == :landed and beast.place.y < river.width + 2000 {
+        expect stream.ramp_start <= beast.place.x < stream.ramp_end
+      }
+    }
+  }
+
+  expect crossing.tally().landed > 0
+}
