@@ -57,12 +57,15 @@ pub fn Animal.is_cut_off(self) -> Bool { @state == :swimming and @resolve == 0 }
 
 pub fn Animal.is_out(self) -> Bool { @state is :landed | :swept }
 
-pub spec fn Animal.is_where_it_says(self, ramp_end: Int) -> Bool {
+pub spec fn Animal.is_where_it_says(self, stream: River) -> Bool {
   (@washed_up_at is not none) == (@state == :swept) and match @state {
     :waiting => @place.y < 0
     :swimming => 0 <= @place.y < river.width
+    // It's on the ramp or on the plain above the cliff, and never by the mud flats.
     :landed => @place.y >= river.width
-    :swept => @place.y >= river.width and @place.x >= ramp_end
+      and @place.x < stream.ramp_end
+      and (@place.x >= stream.ramp_start or @place.y >= cliff_top)
+    :swept => @place.y >= river.width and @place.x >= stream.ramp_end
   }
 }
 

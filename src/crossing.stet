@@ -19,7 +19,7 @@ pub type Crossing {
   claim @animals.size == 1 + @stream.adults + @stream.calves
   claim @animals.count(beast => beast.kind == :calf) == @stream.calves
   claim every index, beast in @animals { (beast.kind == :old_cow) == (index == 0) }
-  claim every beast in @animals { beast.is_where_it_says(@stream.ramp_end) }
+  claim every beast in @animals { beast.is_where_it_says(@stream) }
   // Only the old cow would go with nobody to follow.
   claim every index in 1..@animals.size { @animals[index].threshold >= 1 }
   // These bind any method that's added later, as well as `tick`.
@@ -179,7 +179,7 @@ spec fn Crossing.carries_cow(self, after: Animal) -> Bool {
 fn Crossing.next_for(self, index: Size) -> Animal {
   require index < @animals.size
   claim is_lawful_step(@animals[index], result, @animals, @stream)
-  claim result.is_where_it_says(@stream.ramp_end)
+  claim result.is_where_it_says(@stream)
   claim if @animals[index].state == :waiting { @emboldens(index, result) }
   claim if @animals[index].state == :swimming { @carries(index, result) }
   claim if index == 0 { @carries_cow(result) }

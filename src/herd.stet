@@ -20,9 +20,7 @@ pub fn gather(stream: River, seed: Int) -> List<Animal> {
   claim result.size == 1 + stream.adults + stream.calves
   claim result.count(beast => beast.kind == :calf) == stream.calves
   claim every index, beast in result { (beast.kind == :old_cow) == (index == 0) }
-  claim every beast in result {
-    beast.state == :waiting and beast.is_where_it_says(stream.ramp_end)
-  }
+  claim every beast in result { beast.state == :waiting and beast.is_where_it_says(stream) }
 
   claim every index in 1..result.size { result[index].threshold >= 1 }
 
