@@ -90,10 +90,17 @@ pub fn Animal.moved(self, stride: Stride, current: Speed, dares: Bool, stream: R
       Animal { ..self, place: Place { x, y: 0 }, state: :swimming }
     }
     :swimming => @swum_to(Place { x, y }, effort(stride, current), stream)
-    // Nobody is jostled back over the cliff, or from the mud flats onto the ramp.
-    :landed => Animal { ..self, place: Place { x, y: max(y, min(@place.y, cliff_top)) } }
+    :landed => @climbed_to(Place { x, y }, stream)
+    // Nobody is jostled from the mud flats onto the ramp.
     :swept => Animal { ..self, place: Place { x: max(x, stream.ramp_end), y: max(y, river.width) } }
   }
+}
+
+// Nobody is jostled off the side of the ramp, back over the cliff or onto the mud flats.
+fn Animal.climbed_to(self, goal: Place, stream: River) -> Animal {
+  y = max(goal.y, min(@place.y, cliff_top))
+  least_x = if y < cliff_top { stream.ramp_start } else { 0 }
+  Animal { ..self, place: Place { x: goal.x.clamp(least_x, stream.ramp_end - 1), y } }
 }
 
 fn Animal.swum_to(self, goal: Place, cost: Size, stream: River) -> Animal {
