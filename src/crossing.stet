@@ -126,7 +126,7 @@ spec fn is_lawful_step(before: Animal, after: Animal, animals: [Animal], stream:
   is_same_animal and after.stamina <= before.stamina and match (before.state, after.state) {
     (:waiting, :waiting) | (:swimming, :swimming) | (:landed, :landed) => true
     (:swept, :swept) => after.washed_up_at == before.washed_up_at
-    (:waiting, :swimming) => has_seen_enough and before.qualms == 0
+    (:waiting, :swimming) => has_seen_enough and before.qualms == 0 and after.place.y == 0
     (:swimming, :waiting) => before.kind == :old_cow
     (:swimming, :landed) =>
       stream.ramp_start <= after.place.x < stream.ramp_end and before.stamina > 0
@@ -150,6 +150,7 @@ spec fn Crossing.carries(self, index: Size, after: Animal) -> Bool {
   y = before.place.y + stride.y
   after.place.x == (before.place.x + stride.x + current).clamp(0, river.length - 1)
     and (after.state != :swimming or after.place.y == y.clamp(0, river.width - 1))
+    and (after.state != :waiting or after.place.y == max(y, -river.near_bank_depth))
     and after.stamina == max(before.stamina - 20 - current / 2 - max(-stride.x, 0), 0)
     and comes_out_when_due(before, after, y, @stream)
 }

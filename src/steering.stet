@@ -141,16 +141,26 @@ pub fn recover(beast: Animal, stream: River) -> Stride {
   toward(x, y, min(150, (x.abs() + y.abs()) / 60))
 }
 
+// Nobody else is within a meter along the river and two across it.
+spec fn has_room(animals: [Animal], index: Size) -> Bool {
+  me = animals[index].place
+  every at, other in animals {
+    at == index or (other.place.x - me.x).abs() >= 1000 or (other.place.y - me.y).abs() >= 2000
+  }
+}
+
 // Returns the shove that the animal at `index` gets from those that crowd it.
 pub fn jostle(animals: [Animal], index: Size) -> Stride {
   proved require index < animals.size <= river.max_herd
   claim result.is_at_most(river.length)
   claim if ending.is_foremost(animals, index) { result.x >= 0 }
+  claim if has_room(animals, index) { result == Stride {} }
 
   me = animals[index]
   var shove = Stride {}
   for other_index, other in animals {
     invariant shove.is_at_most(other_index * (elbow_room / 3))
+    invariant if has_room(animals, index) { shove == Stride {} }
 
     if other_index == index or other.state != me.state { continue }
     x = me.place.x - other.place.x

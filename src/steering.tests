@@ -24,6 +24,20 @@ test "two animals on one spot are shoved apart" {
   expect jostle(pair, 0).x < 0 < jostle(pair, 1).x
 }
 
+type Nudge = Int where -1200 <= it <= 1200
+
+test "two swimmers shove each other apart, equally and by no more than a third of a meter" (
+  along: Nudge,
+  across: Nudge,
+) {
+  other = Animal { ..swimmer(0, 1), place: Place { x: 20_000 + along, y: 8000 + 2 * across } }
+  pair = [swimmer(8000, 1), other]
+  shove = jostle(pair, 1)
+  expect jostle(pair, 0) == Stride { x: -shove.x, y: -shove.y }
+  expect shove.x * along >= 0 and shove.y * across >= 0
+  expect shove.x.abs() <= 333 and shove.y.abs() <= 333
+}
+
 test "a swimmer hesitates after three seconds behind a gap, until the old cow swims into it" {
   var me = swimmer(8000, animal.full_resolve), cut_off = 0s
   while not me.is_cut_off() {
