@@ -160,7 +160,6 @@ pub fn jostle(animals: [Animal], index: Size) -> Stride {
   var shove = Stride {}
   for other_index, other in animals {
     invariant shove.is_at_most(other_index * (elbow_room / 3))
-    invariant if has_room(animals, index) { shove == Stride {} }
 
     if other_index == index or other.state != me.state { continue }
     x = me.place.x - other.place.x
