@@ -133,3 +133,28 @@ test "those that pass her in sight of the ramp aren't said to have no line" {
   expect not crossing.animals.any(beast => crossing.is_hesitating(beast))
   expect advise(crossing) == :lead
 }
+
+test "a leader who goes in unseen, and then does as advised, isn't left to hold until she's spent" {
+  var crossing = Crossing.new(river.grumeti, 1)
+  crossing.steer(:left)
+  while crossing.cow().place.x > 2000 { crossing.tick() }
+
+  crossing.hold()
+  crossing.steer(:up)
+  while crossing.cow().place.y < 8000 { crossing.tick() }
+
+  expect advise(crossing) == :go_back
+  while crossing.tally().swimming < 2 and advise(crossing) != :spent {
+    crossing.hold()
+    match advise(crossing) {
+      :go_upstream => crossing.steer(:left)
+      :plunge => crossing.steer(:up)
+      :go_back => crossing.steer(:down)
+      else => {}
+    }
+
+    crossing.tick()
+  }
+
+  expect advise(crossing) == :lead
+}
