@@ -1,6 +1,7 @@
 // A line of coaching for whatever is happening now.
 import ./animal { Animal }
 import ./crossing { Crossing }
+import ./herd
 import ./steering
 
 pub table Advice | words: Str                                     | is_urgent: Bool {
@@ -75,7 +76,14 @@ spec fn is_true_of(advice: Advice, crossing: Crossing) -> Bool {
   is_leading = cow.state == :swimming and cow.stamina > 0
   match advice {
     :go_upstream | :gather | :plunge => cow.state == :waiting and has_volunteer and not has_column
-    :draw_them_in | :go_back => is_leading and has_volunteer and not has_column
+    // She's only told to wait where waiting works.
+    :draw_them_in => is_leading
+      and not has_column
+      and animals.any(
+        beast => beast.state == :waiting
+          and herd.seen_to_have_gone(animals, beast.place, crossing.stream.sight) >= beast.threshold
+      )
+    :go_back => is_leading and has_volunteer and not has_column
     :swim_on => is_leading
       and animals.any(beast => needs_her(beast, crossing) and beast.place.y >= cow.place.y)
     :close_gap => is_leading
