@@ -42,7 +42,10 @@ fn without_column(crossing: Crossing) -> Advice {
   )
   if not would_follow { return :cross_alone }
   if cow.state is :waiting { return on_bank(crossing) }
-  if cow.place.y < shallows { :draw_them_in } else { :go_back }
+  is_seen = crossing.animals.any(
+    beast => beast.state == :waiting and herd.dares(beast, crossing.animals, crossing.stream)
+  )
+  if is_seen and cow.place.y < shallows { :draw_them_in } else { :go_back }
 }
 
 fn with_column(crossing: Crossing) -> Advice {

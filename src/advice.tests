@@ -54,8 +54,12 @@ test "all advice fits on a line" { expect each(Advice.all).words.char_count() <=
 test "a leader who swims out alone is told to go back, and then that she's spent" {
   var crossing = Crossing.new(river.River { ..river.sand, adults: 1, calves: 0, sight: 0 }, 1)
   crossing.steer(:up)
-  expect next_advice(edit crossing) == :draw_them_in
   expect next_advice(edit crossing) == :go_back
+  while crossing.cow().place.y < shallows {
+    expect advise(crossing) == :go_back
+    crossing.tick()
+  }
+
   crossing.hold()
   expect next_advice(edit crossing) == :spent
 }
