@@ -3,6 +3,10 @@
 ## Open questions
 - The spec doesn't say whether an animal remembers neighbors that have swum out of sight. Here it
   doesn't: only those that it can see now count. So a rush can die out and leave some on the bank.
+  Even when they're led well, that's about one adult a crossing, or four at the Grumeti.
+- Should swimmers keep her old line when she goes back to the bank and plunges again? Here each plunge
+  wipes it out, so a column that was crossing safely without her starts to drift, and can lose calves.
+  The alternative is that each swimmer keeps the line that it went in on.
 
 ## Rules that must always hold
 1. The waiting, swimming, landed and swept away always add up to the whole herd.
@@ -16,17 +20,20 @@
 5. How I lead matters: a dense, slanting column gets calves across that a thin or broken one loses.
 6. Once the old cow is out of the river for good, the crossing comes to an end.
 7. During a crossing only the river's current changes: never the ramp, or how far an animal sees.
+8. What the advice says of the herd is true, and she's only told to wait where that can help.
 
 ## Other rules
 - An animal sees everything within a fixed distance, which is shorter at the Grumeti. Bodies don't
   block its view.
 - Once its threshold is met, an animal watches a little longer before it goes, and the timid longest.
 - The herd gathers by the old cow, and then where she went in. It only ambles once she has left.
-- Swimmers keep to the line that she took, with the calves just downstream of it.
+- Swimmers keep to the line that she took since her last plunge, with the calves just downstream of it.
 - A swimmer hesitates and drifts if it gets ahead of her line, or if a gap has cut it off from her
-  and from the ramp for three seconds. She can mend a gap by swimming into it.
+  and from the ramp for three seconds. She can mend a gap by swimming into it. Nobody hesitates in the
+  last 4m. An adult that hesitates is drawn as `?`, but a calf is always `o`.
 - Swimming is tiring, and more so in fast water or against it. A spent animal can't climb the ramp,
-  and washes up below it. Nobody drowns: whoever reaches the downstream edge washes up there.
+  and washes up below it. Nobody drowns: whoever reaches the downstream edge washes up at once, on
+  the far bank.
 - Holding her place costs the old cow strength, and she still drifts in water that's faster than
   she can swim.
 - Only the old cow can return to the near bank. She gets no strength back there.

@@ -23,7 +23,7 @@ It needs a UTF-8 terminal of at least 80 by 24. It's best in color, but respects
 
 | Key | What it does |
 |-|-|
-| Arrows, or w a s d | Swing the cow toward that direction, an eighth of a turn at a time. She keeps going |
+| Arrows, or w a s d | Swing the cow toward that direction, an eighth of a turn at a time, or about-turn her if it's right behind her. She keeps going |
 | Space | Hold her place, on land or in the water |
 | p or ? | Pause, and show the help |
 | r | Try this crossing again |
@@ -40,36 +40,45 @@ Each of these holds for any herd, river and steering, and says where its proof s
 - **The count.** The waiting, swimming, landed and swept away are each counted truly, and always
   add up to the whole herd.
 - **Going in.** An animal enters the water only when as many as its threshold, of those within its
-  sight, have gone, and it has watched that for long enough. While all are on the bank, only the
-  old cow can go, and only if she's headed for the water. That an animal then does go is only tested.
+  sight, have gone, and it has watched that for long enough. It starts at the water's edge. While
+  all are on the bank, only the old cow can go, and only if she's headed for the water. That an
+  animal then does go, and how it walks on land, are only tested.
 - **Shelter.** Running water is slower wherever there's a swimmer just upstream, and nowhere else.
   Adding a body never makes it faster, and makes no difference outside that body's wake. The shade
   and the dots for a patch of water come from that same current. How much slower it is, and putting
   each patch on the screen, are only tested.
 - **Being carried.** That current is the one that carries and tires every swimmer, the old cow too.
-  Until it comes out, a swimmer otherwise moves only by its neighbors' shoves and by a stroke that's
-  no faster, along the river or across it, than it can swim. Nobody gets strength back. Which way
-  the herd's swimmers stroke is only tested.
+  Until it comes out, a swimmer otherwise moves only by a stroke that's no faster, along the river
+  or across it, than it can swim, and by shoves when another animal is close. Nobody gets strength
+  back. Which way the herd's swimmers stroke, and how hard and which way they shove, are only tested.
 - **The river.** Open water runs fastest in midstream, and not at all on land. It rises a step at a
   time to its crest, and nothing else about it, such as the ramp or how far an animal sees, changes
   during a crossing.
 - **Coming out.** An animal is counted as landed only if it came out at the ramp, and as swept away
   only if it came out farther down. Neither changes afterward, and nor does the place where it
   washed up. One that gets to the ramp with strength left always lands, and a spent one never does.
+  Those that landed stay on the ramp until they're above the cliff.
 - **The end.** A crossing is over just when the old cow is out and nobody is swimming, and nobody's
   fate changes after that. Once she's out, it always comes to that end. How soon is only tested.
 - **The result.** Its counts for the cow, the adults and the calves are true and leave nobody out,
   each list of names is as long as its count of calves, and the rating follows the share of calves
-  at the ramp. The names, the distances and drawing the card are only tested.
+  at the ramp. The names, the distances, the stars for each rating and drawing the card are only
+  tested.
+- **The advice.** She's told to gather or start the herd only while nobody else is in the river and
+  someone would follow her, and to wait in the shallows only if that one can see her. She's told of a
+  gap only if someone behind her hesitates, and to swim on only if someone level or ahead does. She's
+  told just to lead only if nobody with strength left hesitates. Working out who hesitates, when the
+  herd is bunched, and that the advice pays, are only tested.
 - **No panics.** No index, sum or range in the game's own code can fail. The one exception is the
   count of ticks, which is checked as the game runs. The terminal libraries aren't covered.
 
 ## What's only tested
-- That the animals do follow, and that shelter spares the calves. A scripted leader saves at least
-  80% of them on each river. On the hardest, it loses far more if it goes straight across, goes
-  before the herd has bunched, dashes ahead or hesitates.
+- That the animals do follow, and that shelter spares the calves. Over three herds taken together,
+  a scripted leader saves at least 80% of them on each river, though one herd may fare worse. On the
+  hardest, it loses far more if it goes straight across, goes before the herd has bunched, dashes
+  ahead or hesitates.
 - That a crossing ends within 150 seconds of sending the cow over, after random steering.
 - How the herd gathers, keeps to her line and hesitates behind a gap.
-- The screen. The water, the animals and the ramp are read back cell by cell, and the result card
-  word for word, for generated mixes of fates.
-- The keys, pausing, the status line, the advice and `--seed`.
+- The screen. The water, the animals, who hesitates and the ramp are read back cell by cell, and the
+  result card word for word, for generated mixes of fates.
+- The keys, pausing, the status line and `--seed`.
