@@ -94,3 +94,19 @@ test "with one plunge each animal has its recorded fate, whether she swims on or
   expect fates_after(river.grumeti, 50, 15, :up)
     == "^^^^^^^^^^^^^^^^^^^^^^^^^^^^^^^^^^^^^^^^^^^^^^^^^^^^^^^^^^^^^^^^^^^m^^^^^^^m^^_^^^^^^^^^^^"
 }
+
+test "a second plunge, far downstream, doesn't scatter the column on the Mara" {
+  var crossing = back_from_leading(river.mara)
+  finish(edit crossing, :up)
+  expect fates(crossing, :calf) == Tally { waiting: 0, swimming: 0, landed: 13, swept: 3 }
+  expect fates(crossing, :adult) == Tally { waiting: 0, swimming: 0, landed: 82, swept: 1 }
+  expect crossing.cow().state == :swept
+}
+
+test "a second plunge, far downstream, doesn't scatter the column on the Grumeti" {
+  var crossing = back_from_leading(river.grumeti)
+  finish(edit crossing, :up)
+  expect fates(crossing, :calf) == Tally { waiting: 0, swimming: 0, landed: 13, swept: 1 }
+  expect fates(crossing, :adult) == Tally { waiting: 2, swimming: 0, landed: 73, swept: 0 }
+  expect crossing.cow().state == :swept
+}
