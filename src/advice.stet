@@ -57,8 +57,9 @@ fn with_column(crossing: Crossing) -> Advice {
 
   adrift = crossing.animals.filter(beast => crossing.is_hesitating(beast) and not beast.is_spent())
   if adrift.is_empty() { return :lead }
-  is_overtaken =
-    adrift.any(beast => beast.place.y >= cow.place.y and crossing.trail.aim(beast.place.y) is none)
+  is_overtaken = adrift.any(
+    beast => beast.place.y >= cow.place.y and crossing.trail_of(beast).aim(beast.place.y) is none
+  )
   has_gap = adrift.any(beast => beast.place.y < cow.place.y)
   if has_gap and not is_overtaken { :close_gap } else { :swim_on }
 }

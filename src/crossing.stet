@@ -29,6 +29,9 @@ pub type Crossing {
       is_lawful_step((old @animals)[index], @animals[index], old @animals, old @stream)
     }
   }
+  claim every method {
+    every index in 0..@animals.size { (old self).leaves_line_alone(index, self) }
+  }
   // The result never comes too soon: once it's up, nobody's fate changes.
   claim every method {
     if (old self).is_settled() {
@@ -60,9 +63,12 @@ pub fn Crossing.current_at(self, place: Place) -> Speed {
   shelter.current_at(@animals, place, @stream)
 }
 
+// The line that a swimmer keeps.
+pub fn Crossing.trail_of(self, _beast: Animal) -> read Trail { @trail }
+
 // A follower hesitates when it has no line to keep: it's ahead of hers, or a gap has cut it off.
 pub fn Crossing.is_hesitating(self, beast: Animal) -> Bool {
-  beast.is_following() and steering.line_for(beast, @trail, @stream) is none
+  beast.is_following() and steering.line_for(beast, @trail_of(beast), @stream) is none
 }
 
 // Whoever is still waiting by then has nobody left to follow.
@@ -112,7 +118,7 @@ fn Crossing.stride(self, index: Size, current: Speed, dares: Bool) -> Stride {
   shove = steering.jostle(@animals, index)
   wish = match beast.state {
     :waiting => steering.bunch(beast, @rally(), shove, is_led: @cow().state == :waiting)
-    :swimming => steering.swim(beast, steering.line_for(beast, @trail, @stream), current)
+    :swimming => steering.swim(beast, steering.line_for(beast, @trail_of(beast), @stream), current)
     :landed | :swept => steering.recover(beast, @stream)
   }
 
@@ -132,6 +138,27 @@ spec fn is_lawful_step(before: Animal, after: Animal, animals: [Animal], stream:
       stream.ramp_start <= after.place.x < stream.ramp_end and before.stamina > 0
     (:swimming, :swept) => after.place.x >= stream.ramp_end and after.washed_up_at == after.place.x
     else => false
+  }
+}
+
+// She's swimming within the sight of the one at `index`, and is at least as far across as it is.
+spec fn Crossing.is_in_her_reach(self, index: Size) -> Bool {
+  (cow, beast) = (@animals[0], @animals[index])
+  cow.state == :swimming
+    and cow.place.y >= beast.place.y
+    and herd.squared_distance(beast.place, cow.place) <= @stream.sight * @stream.sight
+}
+
+// A swimmer that's out of her reach keeps the line that it had. If she's still swimming that line,
+// she draws it on from where she is, and otherwise it stays just as she left it.
+spec fn Crossing.leaves_line_alone(self, index: Size, after: Crossing) -> Bool {
+  is_swimming = @animals[index].state == :swimming and after.animals[index].state == :swimming
+  (had, has) = (@trail_of(@animals[index]), after.trail_of(after.animals[index]))
+  is_still_hers = @animals[0].state == :swimming and had == @trail and has == after.trail
+  if is_swimming and not after.is_in_her_reach(index) {
+    has == had or (is_still_hers and has.is_drawn_on_from(had, after.animals[0].place))
+  } else {
+    true
   }
 }
 

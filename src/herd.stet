@@ -57,7 +57,7 @@ pub spec fn seen_to_have_gone(animals: [Animal], place: Place, sight: Int) -> In
   )
 }
 
-spec fn squared_distance(a: Place, b: Place) -> Int {
+pub spec fn squared_distance(a: Place, b: Place) -> Int {
   (b.x - a.x) * (b.x - a.x) + (b.y - a.y) * (b.y - a.y)
 }
 

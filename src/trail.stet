@@ -17,6 +17,12 @@ pub fn Trail.record(edit self, from: Place, to: Place) {
   if mark < @marks.size { @marks[mark] = to.x } else { @marks.push(to.x) }
 }
 
+// It has every mark that `before` had, and only the one that's level with `place` may have moved.
+pub spec fn Trail.is_drawn_on_from(self, before: Trail, place: Place) -> Bool {
+  @marks.size >= before.marks.size
+    and every mark, x in before.marks { @marks[mark] == x or mark == place.y / mark_spacing }
+}
+
 pub fn Trail.entry(self) -> Along? { @marks.first() }
 
 // Returns where to aim from `y`, or none for a swimmer who has got ahead of the trail.
