@@ -1,13 +1,5 @@
 # Notes
 
-## Open questions
-- The spec doesn't say whether an animal remembers neighbors that have swum out of sight. Here it
-  doesn't: only those that it can see now count. So a rush can die out and leave some on the bank.
-  Even when they're led well, that's about one adult a crossing, or four at the Grumeti.
-- Should swimmers keep her old line when she goes back to the bank and plunges again? Here each plunge
-  wipes it out, so a column that was crossing safely without her starts to drift, and can lose calves.
-  The alternative is that each swimmer keeps the line that it went in on.
-
 ## Rules that must always hold
 1. The waiting, swimming, landed and swept away always add up to the whole herd.
 2. An animal enters the water only when enough of the neighbors that it can see have gone to meet
@@ -21,16 +13,25 @@
 6. Once the old cow is out of the river for good, the crossing comes to an end.
 7. During a crossing only the river's current changes: never the ramp, or how far an animal sees.
 8. What the advice says of the herd is true, and she's only told to wait where that can help.
+9. A swimmer never changes lines, or has its line wiped out, unless the old cow is swimming within
+   its sight and is at least as far across as it is.
 
 ## Other rules
 - An animal sees everything within a fixed distance, which is shorter at the Grumeti. Bodies don't
   block its view.
+- An animal counts only the neighbors that it can see now, and remembers none. So a rush can die out
+  and leave some on the bank.
 - Once its threshold is met, an animal watches a little longer before it goes, and the timid longest.
-- The herd gathers by the old cow, and then where she went in. It only ambles once she has left.
-- Swimmers keep to the line that she took since her last plunge, with the calves just downstream of it.
-- A swimmer hesitates and drifts if it gets ahead of her line, or if a gap has cut it off from her
+- The herd gathers by the old cow, and then where she last went in. It only ambles once she has left.
+- Each plunge starts a new line. An animal that goes in takes the latest, even if it goes in at the
+  same moment as she does. A swimmer keeps the line that it had, just as she left it, through any
+  number of plunges. Calves keep just downstream of their line.
+- A swimmer changes to her latest line when she's swimming, is within its sight (exactly that distance
+  counts) and is at least as far across. It never goes back to an older one.
+- A swimmer hesitates and drifts if it gets ahead of its own line, or if a gap has cut it off from her
   and from the ramp for three seconds. She can mend a gap by swimming into it. Nobody hesitates in the
   last 4m. An adult that hesitates is drawn as `?`, but a calf is always `o`.
+- Swimmers shelter each other, and close each other's gaps, whichever lines they keep.
 - Swimming is tiring, and more so in fast water or against it. A spent animal can't climb the ramp,
   and washes up below it. Nobody drowns: whoever reaches the downstream edge washes up at once, on
   the far bank.

@@ -13,7 +13,10 @@ pub type Crossing {
   // The old cow comes first.
   pub readonly animals: List<Animal>,
   pub readonly heading: Heading = Heading {},
+  // Her latest line.
   pub readonly trail: Trail = Trail.new(),
+  // `older_trails[n]` is the line of her nth plunge, so the first is empty, and `trail` comes next.
+  older_trails: List<Trail> = [],
   pub readonly ticks: Size = 0,
 }
   claim @animals.size == 1 + @stream.adults + @stream.calves
@@ -22,6 +25,7 @@ pub type Crossing {
   claim every beast in @animals { beast.is_where_it_says(@stream) }
   // Only the old cow would go with nobody to follow.
   claim every index in 1..@animals.size { @animals[index].threshold >= 1 }
+  claim every beast in @animals { beast.plunge <= @older_trails.size }
   // These bind any method that's added later, as well as `tick`.
   claim every method { @stream.is_same_river(old @stream) }
   claim every method {
@@ -64,9 +68,11 @@ pub fn Crossing.current_at(self, place: Place) -> Speed {
 }
 
 // The line that a swimmer keeps.
-pub fn Crossing.trail_of(self, _beast: Animal) -> read Trail { @trail }
+pub fn Crossing.trail_of(self, beast: Animal) -> read Trail {
+  if beast.plunge < @older_trails.size { @older_trails[beast.plunge] } else { @trail }
+}
 
-// A follower hesitates when it has no line to keep: it's ahead of hers, or a gap has cut it off.
+// A follower hesitates when it has no line to keep: it's ahead of its own, or cut off by a gap.
 pub fn Crossing.is_hesitating(self, beast: Animal) -> Bool {
   beast.is_following() and steering.line_for(beast, @trail_of(beast), @stream) is none
 }
@@ -208,6 +214,7 @@ fn Crossing.next_for(self, index: Size) -> Animal {
   require index < @animals.size
   claim is_lawful_step(@animals[index], result, @animals, @stream)
   claim result.is_where_it_says(@stream)
+  claim result.plunge == @animals[index].plunge
   claim if @animals[index].state == :waiting { @emboldens(index, result) }
   claim if @animals[index].state == :swimming { @carries(index, result) }
   claim if index == 0 { @carries_cow(result) }
@@ -224,6 +231,16 @@ fn Crossing.next_for(self, index: Size) -> Animal {
   dares = herd.dares(beast, @animals, @stream)
   moved = beast.moved(@stride(index, current, dares), current, dares, @stream)
   Animal { ..moved, resolve: steering.next_resolve(beast, @animals) }
+}
+
+// Returns the animal at `index` a tick later, when the old cow has become `cow` and has made this
+// many plunges. It takes her latest line if it's only now going in, or if she takes it over.
+fn Crossing.next_in_line(self, index: Size, cow: Animal, plunges: Size) -> Animal {
+  require index < @animals.size
+
+  next = @next_for(index)
+  takes_latest = @animals[index].state == :waiting or herd.takes_over(cow, next, @stream)
+  if takes_latest { Animal { ..next, plunge: plunges } } else { next }
 }
 
 // Every animal acts on what it saw before the tick, so their order in the herd gives no advantage.
@@ -246,6 +263,26 @@ pub fn Crossing.tick(edit self) {
 
   claim (old self).carries_cow(@animals[0])
 
+  // Each plunge starts a new line, and nothing else does.
+  claim if (old @animals)[0].state == :waiting and @animals[0].state == :swimming {
+    @older_trails == old @older_trails + [old @trail] and @trail.starts_at(@animals[0].place)
+  } else {
+    @older_trails == old @older_trails
+  }
+
+  // A swimmer takes her latest line as it goes in, and after that just when it's in her reach.
+  claim every index, beast in @animals {
+    was = (old @animals)[index]
+    if beast.state == :swimming {
+      beast.plunge
+        == if was.state == :waiting or @is_in_her_reach(index) {
+          @older_trails.size
+        } else {
+          was.plunge
+        }
+    }
+  }
+
   // Nobody goes before the old cow, and she doesn't go unless she's steered in.
   claim if (old @animals).all(beast => beast.state == :waiting) {
     every index in 1..@animals.size { @animals[index].state == :waiting }
@@ -263,12 +300,16 @@ pub fn Crossing.tick(edit self) {
   cow_was_at = @cow().place
   spec before = @animals
   spec is_ending = @cow().is_out() and not @is_settled()
-  @animals = List.filled_by(@animals.size, index => @next_for(index))
+  cow = @next_for(0)
+  is_plunge = @cow().state == :waiting and cow.state == :swimming
+  plunges = @older_trails.size + if is_plunge { 1 } else { 0 }
+  @animals = List.filled_by(@animals.size, index => @next_in_line(index, cow, plunges))
   prove if is_ending { ending.way_to_go(@animals) < ending.way_to_go(before) } by {
     ending.draws_nearer(before, @animals)
   }
 
-  if @cow().state is :swimming { @trail.record(cow_was_at, @cow().place) }
+  if is_plunge { @older_trails.push(replace(edit @trail, Trail.new())) }
+  if cow.state is :swimming { @trail.record(cow_was_at, cow.place) }
   @ticks += 1
   if @ticks % river.ticks_per_rise == 0 { @stream.rise() }
 }

@@ -176,3 +176,94 @@ test "an animal that has seen enough goes in, and she can swim back to the bank 
   crossing.run(10)
   expect crossing.cow().state == :waiting and not crossing.is_over()
 }
+
+// In still water, so that nobody drifts out of place.
+fn on_still_mara(adults: Int) -> Crossing {
+  Crossing.new(River { ..river.mara, midstream_current: 0, crest: 0, adults, calves: 0 }, 1)
+}
+
+// Puts the old cow on the brink, and has her plunge there and hold her place.
+fn Crossing.plunge_at(edit self, x: Along) {
+  @animals[0].state = :waiting
+  @animals[0].place = Place { x, y: -1 }
+  @steer(:up)
+  @tick()
+  @hold()
+}
+
+// Puts an animal on the brink with its mind made up. It goes in once it sees her swimming.
+fn Crossing.ready_at(edit self, index: Size, x: Along) {
+  @animals[index] = Animal { ..@animals[index], place: Place { x, y: -1 }, qualms: 0 }
+}
+
+// Where the line that this swimmer keeps leaves the near bank.
+fn Crossing.entry_of(self, index: Size) -> Along? { @trail_of(@animals[index]).entry() }
+
+test "she takes a swimmer over from exactly as far as it sees, but not from behind, and for good" {
+  (x, y, entry) = each((29_000, 6000, 60_000), (29_100, 6000, 20_000), (23_000, 5000, 20_000))
+  var crossing = on_still_mara(1)
+  crossing.plunge_at(20_000)
+  crossing.ready_at(1, 20_000)
+  crossing.steer(:up)
+  crossing.run(50)
+  crossing.plunge_at(60_000)
+  expect crossing.entry_of(1) == 20_000
+
+  crossing.animals[0].place = Place { x, y }
+  crossing.animals[1].place = Place { x: 20_000, y: 6000 - animal.Kind.adult.swim }
+  crossing.tick()
+  expect crossing.animals[1].place == Place { x: 20_000, y: 6000 }
+  expect crossing.cow().place == Place { x, y } and crossing.entry_of(1) == entry
+
+  crossing.animals[0].place.x = 70_000
+  crossing.run(5)
+  expect crossing.entry_of(1) == entry
+}
+
+// One adult goes in after her first plunge and one after her second. Each plunge is 20m below the
+// last, and she swims 4m out from it.
+fn after_three_plunges() -> Crossing {
+  var crossing = on_still_mara(2)
+  crossing.animals[2].place.x = 70_000
+  for plunge in 1..=3 {
+    crossing.plunge_at(20_000 * plunge)
+    if plunge < 3 { crossing.ready_at(plunge, 20_000 * plunge) }
+    crossing.steer(:up)
+    crossing.run(22)
+  }
+
+  crossing
+}
+
+test "through three plunges, each swimmer keeps the line that it went in on" {
+  crossing = after_three_plunges()
+  expect crossing.tally().swimming == 3
+  for (index, x) in [(1, 20_000), (2, 40_000), (0, 60_000)] {
+    expect crossing.trail_of(crossing.animals[index]).places()
+      == [0, 2000, 4000].map(y => Place { x, y })
+  }
+}
+
+test "one that goes in at the same moment as she does takes her new line" {
+  var crossing = on_still_mara(2)
+  crossing.plunge_at(20_000)
+  crossing.ready_at(1, 20_000)
+  crossing.run(10)
+
+  crossing.ready_at(2, 28_000)
+  crossing.animals[0].state = :waiting
+  crossing.animals[0].place = Place { x: 28_000, y: -1 }
+  crossing.steer(:up)
+  crossing.tick()
+  expect crossing.tally().swimming == 3
+  expect crossing.entry_of(1) == 20_000 and crossing.entry_of(2) == 28_000
+}
+
+test "those on the bank amble to where she last went in" {
+  var crossing = on_still_mara(1)
+  crossing.animals[1].place = Place { x: 40_000, y: -1500 }
+  crossing.plunge_at(20_000)
+  expect crossing.toll_on(1) == (-100, 0)
+  crossing.plunge_at(60_000)
+  expect crossing.toll_on(1) == (100, 0)
+}

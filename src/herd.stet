@@ -21,6 +21,7 @@ pub fn gather(stream: River, seed: Int) -> List<Animal> {
   claim result.count(beast => beast.kind == :calf) == stream.calves
   claim every index, beast in result { (beast.kind == :old_cow) == (index == 0) }
   claim every beast in result { beast.state == :waiting and beast.is_where_it_says(stream) }
+  claim every beast in result { beast.plunge == 0 }
 
   claim every index in 1..result.size { result[index].threshold >= 1 }
 
@@ -71,6 +72,13 @@ pub fn dares(beast: Animal, animals: [Animal], stream: River) -> Bool {
   claim result == (seen_to_have_gone(animals, beast.place, stream.sight) >= beast.threshold)
 
   gone_in_sight(animals, beast.place, stream) >= beast.threshold
+}
+
+// Whether this animal leaves the line that it has for the old cow's latest.
+pub fn takes_over(cow: Animal, beast: Animal, stream: River) -> Bool {
+  cow.state == :swimming
+    and cow.place.y >= beast.place.y
+    and cow.place.is_within(stream.sight, beast.place)
 }
 
 pub spec fn Tally.is_true_of(self, animals: [Animal]) -> Bool {

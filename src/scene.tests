@@ -66,7 +66,7 @@ test "the ramp is drawn just where it can be climbed, with the cliff above it" {
 test "a hesitating adult and a calf in trouble look as the help says" {
   crossing = under_way(river.mara, 5)
   place = Place { x: 0, y: 0 }
-  adult = Animal { kind: :adult, threshold: 3, place, stamina: 1 }
+  adult = Animal { kind: :adult, threshold: 3, place, stamina: 1, plunge: 1 }
   expect glyph_of(adult, crossing) == "m"
     and glyph_of(Animal { ..adult, threshold: 2 }, crossing) == "M"
   expect glyph_of(Animal { ..adult, state: :swimming }, crossing) == "M"
@@ -104,7 +104,7 @@ type Pause = Int where 10 <= it <= 50
 
 // The rule as NOTES.md gives it, worded apart from the code.
 fn should_hesitate(beast: Animal, crossing: Crossing) -> Bool {
-  is_ahead_of_line = beast.place.y >= 2000 * crossing.trail.places().size
+  is_ahead_of_line = beast.place.y >= 2000 * crossing.trail_of(beast).places().size
   beast.state == :swimming and beast.place.y < 20_000 and (is_ahead_of_line or beast.resolve == 0)
 }
 

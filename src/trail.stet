@@ -1,4 +1,4 @@
-// The line that the old cow has taken through the water, which the others try to keep to.
+// The line that the old cow has taken through the water from one plunge, which others try to keep.
 import ./river { Along, Place }
 
 const mark_spacing = 2000
@@ -9,13 +9,14 @@ pub type Trail { marks: List<Along> = [] }
 
 pub fn Trail.new() -> Trail { Trail {} }
 
-// Notes a move of the old cow's. Each plunge starts a new trail.
+// Notes a move of the old cow's.
 pub fn Trail.record(edit self, from: Place, to: Place) {
-  if from.y < 0 and to.y >= 0 { @marks.clear() }
   mark = to.y.floor_div(mark_spacing)
   if mark < 0 or mark <= from.y.floor_div(mark_spacing) { return }
   if mark < @marks.size { @marks[mark] = to.x } else { @marks.push(to.x) }
 }
+
+pub spec fn Trail.starts_at(self, place: Place) -> Bool { @marks == [place.x] }
 
 // It has every mark that `before` had, and only the one that's level with `place` may have moved.
 pub spec fn Trail.is_drawn_on_from(self, before: Trail, place: Place) -> Bool {
@@ -35,14 +36,11 @@ pub fn Trail.places(self) -> List<Place> {
   List.filled_by(@marks.size, mark => Place { x: @marks[mark], y: mark * mark_spacing })
 }
 
-test "a trail follows her forward, stays as she swims back, and starts again at a new plunge" {
+test "a trail follows her forward, and stays as she swims back" {
   var trail = Trail.new()
   trail.record(Place { x: 500, y: -100 }, Place { x: 500, y: 0 })
   trail.record(Place { x: 900, y: 1900 }, Place { x: 1000, y: 2000 })
   trail.record(Place { x: 3000, y: 2000 }, Place { x: 3000, y: 1900 })
   expect trail.entry() == 500 and trail.aim(0) == 1000 and trail.aim(3999) == 1000
   expect trail.aim(4000) is none
-
-  trail.record(Place { x: 7000, y: -100 }, Place { x: 7000, y: 0 })
-  expect trail.places() == [Place { x: 7000, y: 0 }]
 }
