@@ -31,6 +31,7 @@
 - A swimmer hesitates and drifts if it gets ahead of its own line, or if a gap has cut it off from her
   and from the ramp for three seconds. She can mend a gap by swimming into it. Nobody hesitates in the
   last 4m. An adult that hesitates is drawn as `?`, but a calf is always `o`.
+- Her latest line is drawn as `:`, and so is each older one for as long as any swimmer keeps it.
 - Swimmers shelter each other, and close each other's gaps, whichever lines they keep.
 - Swimming is tiring, and more so in fast water or against it. A spent animal can't climb the ramp,
   and washes up below it. Nobody drowns: whoever reaches the downstream edge washes up at once, on

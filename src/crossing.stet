@@ -72,6 +72,26 @@ pub fn Crossing.trail_of(self, beast: Animal) -> read Trail {
   if beast.plunge < @older_trails.size { @older_trails[beast.plunge] } else { @trail }
 }
 
+// Her latest line, and each older one for as long as a swimmer keeps it.
+pub fn Crossing.trails_in_use(self) -> List<Trail> {
+  claim result.has(@trail)
+  claim every beast in @animals {
+    if beast.state == :swimming { result.has(@trail_of(beast)) }
+  }
+
+  claim every trail in result {
+    trail == @trail
+      or any beast in @animals { beast.state == :swimming and @trail_of(beast) == trail }
+  }
+
+  var trails: List<Trail> = [@trail]
+  for beast in @animals {
+    if beast.state is :swimming { trails.push_unique(@trail_of(beast)) }
+  }
+
+  trails
+}
+
 // A follower hesitates when it has no line to keep: it's ahead of its own, or cut off by a gap.
 pub fn Crossing.is_hesitating(self, beast: Animal) -> Bool {
   beast.is_following() and steering.line_for(beast, @trail_of(beast), @stream) is none

@@ -1,3 +1,6 @@
+import extra/tui { Frame }
+import ./scene
+
 fn Crossing.run(edit self, ticks: Int) {
   for _ in 0..ticks { @tick() }
 }
@@ -235,13 +238,18 @@ fn after_three_plunges() -> Crossing {
   crossing
 }
 
-test "through three plunges, each swimmer keeps the line that it went in on" {
+test "through three plunges, each swimmer keeps the line that it went in on, and all three show" {
   crossing = after_three_plunges()
   expect crossing.tally().swimming == 3
   for (index, x) in [(1, 20_000), (2, 40_000), (0, 60_000)] {
     expect crossing.trail_of(crossing.animals[index]).places()
       == [0, 2000, 4000].map(y => Place { x, y })
   }
+
+  var frame = Frame.new((80, 21))
+  scene.paint(edit frame, crossing)
+  shallows = frame.text().lines()[15]
+  expect shallows.count(":") == 3 and [20, 40, 60].all(column => shallows[column] == ':')
 }
 
 test "one that goes in at the same moment as she does takes her new line" {

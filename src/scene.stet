@@ -148,7 +148,7 @@ pub fn paint(edit frame: Frame, crossing: Crossing) {
     }
   }
 
-  for place in crossing.trail.places() {
+  for place in crossing.trails_in_use().flat_map(trail => trail.places()) {
     put_on_ground(edit frame, crossing, place, ":", Style { color: :rgb(190, 220, 235) })
   }
 

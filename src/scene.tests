@@ -1,5 +1,6 @@
 // These read the painted frame cell by cell, and work out each cell's place for themselves.
 import ./heading { Arrow }
+import ./plunges
 
 data Seen { glyph: Char, background: Color }
 
@@ -86,6 +87,30 @@ test "the line that the old cow took is marked in each row of the water" {
   for place in crossing.trail.places() {
     expect cells[row_at(place.y)][place.x / 1000].glyph == ':'
   }
+}
+
+// There's a : at each of these places that no animal covers, and nowhere else.
+fn expect_marks(crossing: Crossing, places: [Place]) {
+  for row, line in picture(crossing) {
+    for column, cell in line {
+      if cell.glyph is '@' | 'o' | 'M' | 'm' | '?' { continue }
+      is_marked = places.any(place => row_at(place.y) == row and place.x / 1000 == column)
+      expect (cell.glyph == ':') == is_marked
+    }
+  }
+}
+
+test "after a second plunge both lines show, until the last swimmer on the old one is out" {
+  var crossing = plunges.back_from_leading(river.mara)
+  old_line = crossing.trail.places()
+  plunges.press(edit crossing, :up, 20)
+  expect old_line.size == 10 and crossing.trail.places().size == 2
+  while crossing.animals.any(beast => beast.is_following()) {
+    expect_marks(crossing, old_line + crossing.trail.places())
+    crossing.tick()
+  }
+
+  expect_marks(crossing, crossing.trail.places())
 }
 
 test "the first adult to get ahead of her line is drawn as hesitating" {
