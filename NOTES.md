@@ -33,6 +33,10 @@
   last 4m. An adult that hesitates is drawn as `?`, but a calf is always `o`.
 - Her latest line is drawn as `:`, and so is each older one for as long as any swimmer keeps it.
 - Swimmers shelter each other, and close each other's gaps, whichever lines they keep.
+- On the bank, while others swim, she's told "It's up to the herd now." if each of them is in the last
+  4m or keeps a line that goes that far, even if a gap has cut it off. Otherwise she's told to plunge.
+- In the water, she's told of a gap for any swimmer behind her that hesitates, including one that has
+  come to the end of an older line, unless another has outrun its line and is level or ahead.
 - Swimming is tiring, and more so in fast water or against it. A spent animal can't climb the ramp,
   and washes up below it. Nobody drowns: whoever reaches the downstream edge washes up at once, on
   the far bank.

@@ -51,8 +51,10 @@ fn without_column(crossing: Crossing) -> Advice {
 fn with_column(crossing: Crossing) -> Advice {
   cow = crossing.cow()
   if cow.state is :waiting {
-    // A new plunge would wipe out a line that can take them all the way.
-    return if steering.leads_over(crossing.trail) { :watch } else { :rejoin }
+    all_find_ramp = crossing.animals.all(
+      beast => not beast.is_following() or steering.finds_ramp(beast, crossing.trail_of(beast))
+    )
+    return if all_find_ramp { :watch } else { :rejoin }
   }
 
   adrift = crossing.animals.filter(beast => crossing.is_hesitating(beast) and not beast.is_spent())
@@ -69,6 +71,11 @@ spec fn needs_her(beast: Animal, crossing: Crossing) -> Bool {
   crossing.is_hesitating(beast) and beast.stamina > 0
 }
 
+// A swimmer that's short of the last 4m, on a line that ends short of them too.
+spec fn runs_out_of_line(beast: Animal, crossing: Crossing) -> Bool {
+  beast.state == :swimming and beast.place.y < 20_000 and crossing.trail_of(beast).end() < 20_000
+}
+
 // What each line tells the player about the herd and the old cow.
 spec fn is_true_of(advice: Advice, crossing: Crossing) -> Bool {
   animals = crossing.animals
@@ -78,6 +85,7 @@ spec fn is_true_of(advice: Advice, crossing: Crossing) -> Bool {
     beast => beast.kind != :old_cow and beast.state == :waiting and beast.threshold <= 1
   )
   is_leading = cow.state == :swimming and cow.stamina > 0
+  has_short_line = animals.any(beast => runs_out_of_line(beast, crossing))
   match advice {
     :go_upstream | :gather | :plunge => cow.state == :waiting and has_volunteer and not has_column
     // She's only told to wait where waiting works.
@@ -93,10 +101,10 @@ spec fn is_true_of(advice: Advice, crossing: Crossing) -> Bool {
     :close_gap => is_leading
       and animals.any(beast => needs_her(beast, crossing) and beast.place.y < cow.place.y)
     :lead => is_leading and has_column and not animals.any(beast => needs_her(beast, crossing))
-    :rejoin => cow.state == :waiting and has_column
+    :rejoin => cow.state == :waiting and has_column and has_short_line
     :cross_alone => (cow.state == :waiting or is_leading) and not has_volunteer and not has_column
     :spent => cow.state == :swimming and cow.stamina == 0
-    :watch => has_column and cow.state != :swimming
+    :watch => has_column and (cow.is_out() or (cow.state == :waiting and not has_short_line))
     :over => crossing.is_settled()
   }
 }

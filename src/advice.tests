@@ -1,3 +1,4 @@
+import ./plunges
 import ./river
 
 // Ticks until the advice changes, and returns the new advice.
@@ -95,6 +96,32 @@ test "she isn't told to plunge again while her line can take them all the way" {
   while crossing.cow().state == :swimming { crossing.tick() }
 
   expect crossing.cow().state == :waiting and advise(crossing) == :watch
+}
+
+// She goes in for a moment, which starts a line that leads nowhere, and is then back on the bank.
+fn dip(edit crossing: Crossing) {
+  plunges.press(edit crossing, :up, 3)
+  expect crossing.cow().state == :swimming
+  plunges.press(edit crossing, :down, 4)
+  crossing.hold()
+  expect crossing.cow().state == :waiting
+}
+
+test "she isn't told to rejoin a column whose own line goes over, though her latest doesn't" {
+  var crossing = plunges.back_from_leading(river.mara)
+  dip(edit crossing)
+  expect crossing.tally().swimming > 50 and advise(crossing) == :watch
+}
+
+test "she isn't told to rejoin those that outran their line, once all are in the last 4m" {
+  var crossing = plunges.back_from_false_start()
+  crossing.hold()
+  while crossing.animals.any(beast => beast.is_following() and beast.place.y < 20_000) {
+    expect advise(crossing) == :rejoin
+    crossing.tick()
+  }
+
+  expect crossing.tally().swimming > 0 and advise(crossing) == :watch
 }
 
 test "a leader who has swum back past the head of the column is told to swim on" {

@@ -94,6 +94,14 @@ pub fn Crossing.trails_in_use(self) -> List<Trail> {
 
 // A follower hesitates when it has no line to keep: it's ahead of its own, or cut off by a gap.
 pub fn Crossing.is_hesitating(self, beast: Animal) -> Bool {
+  claim if beast.is_where_it_says(@stream) {
+    result
+      == (beast.kind != :old_cow
+        and beast.state == :swimming
+        and beast.place.y < 20_000
+        and (beast.place.y >= @trail_of(beast).end() or beast.resolve == 0))
+  }
+
   beast.is_following() and steering.line_for(beast, @trail_of(beast), @stream) is none
 }
 

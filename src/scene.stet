@@ -110,6 +110,8 @@ fn put_on_ground(edit frame: Frame, crossing: Crossing, place: Place, glyph: Str
 }
 
 fn glyph_of(beast: Animal, crossing: Crossing) -> Str {
+  claim (result == "?") == (beast.kind == :adult and crossing.is_hesitating(beast))
+
   match beast.kind {
     :old_cow => "@"
     :adult if crossing.is_hesitating(beast) => "?"

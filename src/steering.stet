@@ -82,8 +82,10 @@ pub fn plunge(beast: Animal, rally: Along) -> Stride {
 
 fn can_see_ramp(beast: Animal) -> Bool { beast.place.y >= river.width - last_stretch }
 
-// Whether the trail goes as far as where swimmers notice the ramp.
-pub fn leads_over(trail: Trail) -> Bool { trail.aim(river.width - last_stretch - 1) is not none }
+// Whether a swimmer has noticed the ramp, or its trail goes as far as where it will.
+pub fn finds_ramp(beast: Animal, trail: Trail) -> Bool {
+  can_see_ramp(beast) or trail.aim(river.width - last_stretch - 1) is not none
+}
 
 // Resolve passes back down the column from the old cow, or from those who've nearly made it. So
 // everyone behind a gap loses it together, and gets it back when the gap closes.

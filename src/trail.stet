@@ -16,6 +16,9 @@ pub fn Trail.record(edit self, from: Place, to: Place) {
   if mark < @marks.size { @marks[mark] = to.x } else { @marks.push(to.x) }
 }
 
+// A swimmer that's this far across has got ahead of the trail.
+pub spec fn Trail.end(self) -> Int { @marks.size * mark_spacing }
+
 pub spec fn Trail.starts_at(self, place: Place) -> Bool { @marks == [place.x] }
 
 // It has every mark that `before` had, and only the one that's level with `place` may have moved.
