@@ -25,7 +25,13 @@ pub type Crossing {
   claim every beast in @animals { beast.is_where_it_says(@stream) }
   // Only the old cow would go with nobody to follow.
   claim every index in 1..@animals.size { @animals[index].threshold >= 1 }
-  claim every beast in @animals { beast.plunge <= @older_trails.size }
+  // Whoever has gone in has the line of a real plunge. So while there's only one, they all keep it.
+  claim every beast in @animals {
+    beast.plunge <= @older_trails.size and (beast.state == :waiting or beast.plunge >= 1)
+  }
+  // Her line goes as far as she does, so she never takes a swimmer over only to leave it past the
+  // end.
+  claim if @animals[0].state == :swimming { @animals[0].place.y < @trail.end() }
   // These bind any method that's added later, as well as `tick`.
   claim every method { @stream.is_same_river(old @stream) }
   claim every method {

@@ -1,6 +1,6 @@
 // Whole crossings of herd 7, key by key, in which the old cow may swim back and plunge again.
 import ./advice
-import ./animal { Kind }
+import ./animal { Animal, Kind }
 import ./crossing { Crossing }
 import ./heading { Arrow }
 import ./herd { Tally }
@@ -109,4 +109,95 @@ test "a second plunge, far downstream, doesn't scatter the column on the Grumeti
   expect fates(crossing, :calf) == Tally { waiting: 0, swimming: 0, landed: 13, swept: 1 }
   expect fates(crossing, :adult) == Tally { waiting: 2, swimming: 0, landed: 73, swept: 0 }
   expect crossing.cow().state == :swept
+}
+
+// The ticket's rules for lines, worked out from where the animals go and from nothing else.
+type Model {
+  // For each plunge, where she last swam forward into each 2m of the river.
+  lines: List<List<Int>> = [],
+  // For each animal that has gone in, which of those it keeps.
+  kept: Map<Int, Int> = Map(),
+}
+
+fn Model.follow(edit self, before: [Animal], after: [Animal], sight: Int) {
+  cow = after[0]
+  if cow.state == :swimming {
+    if before[0].state == :waiting { @lines.push([]) }
+    edit line = @lines[@lines.size - 1]
+    row = cow.place.y / 2000
+    if before[0].place.y < row * 2000 {
+      line.grow_to(row + 1, 0)
+      line[row] = cow.place.x
+    }
+  }
+
+  for index, beast in after {
+    if beast.state != :swimming { continue }
+    (x, y) = (cow.place.x - beast.place.x, cow.place.y - beast.place.y)
+    is_taken_over = cow.state == :swimming and y >= 0 and x * x + y * y <= sight * sight
+    if before[index].state == :waiting or is_taken_over { @kept[index] = @lines.size - 1 }
+  }
+}
+
+fn Model.line_of(self, index: Int) -> List<Int> {
+  @lines[@kept.get(index) else panic("it never went in")]
+}
+
+fn Model.expect_agrees(self, crossing: Crossing) {
+  var shown = Set.of(@lines.last_items(1)), has_column = false, all_get_over = true
+  for index, beast in crossing.animals {
+    if index == 0 or beast.state != :swimming { continue }
+    line = @line_of(index)
+    expect crossing.trail_of(beast).places().map(place => Int(place.x)) == line
+    is_nearly_over = beast.place.y >= 20_000
+    is_adrift = beast.place.y >= 2000 * line.size or beast.resolve == 0
+    expect crossing.is_hesitating(beast) == (is_adrift and not is_nearly_over)
+    _ = shown.add(line)
+    has_column = true
+    if not is_nearly_over and line.size < 10 { all_get_over = false }
+  }
+
+  if not @lines.is_empty() {
+    expect Set.of(crossing.trails_in_use().map(trail => trail.places().map(place => Int(place.x))))
+      == shown
+  }
+
+  if has_column and crossing.cow().state == :waiting {
+    expect advice.advise(crossing) == if all_get_over { :watch } else { :rejoin }
+  }
+}
+
+fn Model.press(edit self, edit crossing: Crossing, arrow: Arrow?, ticks: Int) {
+  crossing.hold()
+  press(edit crossing, arrow, 0)
+  for _ in 0..ticks {
+    before = copy crossing.animals
+    crossing.tick()
+    @follow(before, crossing.animals, crossing.stream.sight)
+    @expect_agrees(crossing)
+  }
+}
+
+// She walks up or down the bank, swims out, waits there, and swims back. Each is a number of ticks.
+data Sortie { walk: Walk, out: Swim, wait: Wait }
+type Walk = Int where -30 <= it <= 30
+type Swim = Int where 5 <= it <= 110
+type Wait = Int where 0 <= it <= 40
+
+test "however often she plunges, the lines, who hesitates and the advice agree with a model" (
+  seed: u32,
+  sorties: [Sortie; 4],
+) {
+  set_time_limit(120s)
+
+  // The water is slow, so that she isn't carried off before she has made them all.
+  stream = River { ..river.grumeti, midstream_current: 60, crest: 60, adults: 24, calves: 4 }
+  var crossing = Crossing.new(stream, seed), model = Model {}
+  model.press(edit crossing, :left, 50)
+  for sortie in sorties {
+    model.press(edit crossing, if sortie.walk < 0 { :left } else { :right }, sortie.walk.abs())
+    model.press(edit crossing, :up, sortie.out)
+    model.press(edit crossing, none, sortie.wait)
+    while crossing.cow().state == :swimming { model.press(edit crossing, :down, 1) }
+  }
 }

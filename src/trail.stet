@@ -11,6 +11,8 @@ pub fn Trail.new() -> Trail { Trail {} }
 
 // Notes a move of the old cow's.
 pub fn Trail.record(edit self, from: Place, to: Place) {
+  claim @is_drawn_on_from(old self, to)
+
   mark = to.y.floor_div(mark_spacing)
   if mark < 0 or mark <= from.y.floor_div(mark_spacing) { return }
   if mark < @marks.size { @marks[mark] = to.x } else { @marks.push(to.x) }
