@@ -6,7 +6,7 @@ in the slack. A gap sweeps them away. There are three rivers, and each takes abo
 
     ########################################^^^^^^^^^^^^       ^    the exit ramp
                 ~~~~      ~~  ~~       @...                    @    you
-     ~~                            ~M : ...                    :    the line that you took
+     ~~                            ~M : ...                    :    a line that you took
                                ~~ MMM..                        M m  adults, bold and timid
         ~~~~                  ~~MMM...    ~~                   o    calves
                   ~~          MMM.o.                           ...  slack water
@@ -34,6 +34,9 @@ Walk well upstream of the ramp, let the herd bunch, and plunge. Wait in the shal
 boldest, and then lead them over without leaving them behind or letting them pass you. The line
 under the river says what to do next.
 
+You can swim back and plunge again, which starts a new line. Those already in the water keep the one
+that they had, unless you take them over by swimming within their sight, level with them or ahead.
+
 ## What's proved
 Each of these holds for any herd, river and steering, and says where its proof stops.
 
@@ -51,6 +54,15 @@ Each of these holds for any herd, river and steering, and says where its proof s
   Until it comes out, a swimmer otherwise moves only by a stroke that's no faster, along the river
   or across it, than it can swim, and by shoves when another animal is close. Nobody gets strength
   back. Which way the herd's swimmers stroke, and how hard and which way they shove, are only tested.
+- **Lines.** Each plunge starts a new line where she goes in, and older ones stay just as she left
+  them. An animal that goes in takes the latest. After that it changes to the latest just when she's
+  swimming within its sight and is at least as far across, and that line always goes as far as she
+  does. With only one plunge, every swimmer keeps that one line. The lines that are picked to be drawn
+  are her latest and those that swimmers keep. Where a line runs after its start, steering by it and
+  putting it on the screen are only tested.
+- **Hesitating.** A follower counts as hesitating just when it's short of the last 4m, and is past the
+  end of its own line or is cut off. `?` is the glyph for just those adults. Working out who a gap has
+  cut off, and that they then drift, are only tested.
 - **The river.** Open water runs fastest in midstream, and not at all on land. It rises a step at a
   time to its crest, and nothing else about it, such as the ramp or how far an animal sees, changes
   during a crossing.
@@ -67,8 +79,9 @@ Each of these holds for any herd, river and steering, and says where its proof s
 - **The advice.** She's told to gather or start the herd only while nobody else is in the river and
   someone would follow her, and to wait in the shallows only if that one can see her. She's told of a
   gap only if someone behind her hesitates, and to swim on only if someone level or ahead does. She's
-  told just to lead only if nobody with strength left hesitates. Working out who hesitates, when the
-  herd is bunched, and that the advice pays, are only tested.
+  told just to lead only if nobody with strength left hesitates. On the bank while others swim,
+  she's told that it's up to the herd if each is in the last 4m or keeps a line that goes that far, and
+  otherwise to plunge. When the herd is bunched, and that the advice pays, are only tested.
 - **No panics.** No index, sum or range in the game's own code can fail. The one exception is the
   count of ticks, which is checked as the game runs. The terminal libraries aren't covered.
 
@@ -78,7 +91,9 @@ Each of these holds for any herd, river and steering, and says where its proof s
   hardest, it loses far more if it goes straight across, goes before the herd has bunched, dashes
   ahead or hesitates.
 - That a crossing ends within 150 seconds of sending the cow over, after random steering.
-- How the herd gathers, keeps to her line and hesitates behind a gap.
-- The screen. The water, the animals, who hesitates and the ramp are read back cell by cell, and the
-  result card word for word, for generated mixes of fates.
+- How the herd gathers, keeps to its lines and hesitates behind a gap.
+- That a second plunge leaves a safe column to cross, and saves calves after a false start. Each
+  animal's fate in three crossings with one plunge is compared with a recording.
+- The screen. The water, the animals, the lines, who hesitates and the ramp are read back cell by cell,
+  and the result card word for word, for generated mixes of fates.
 - The keys, pausing, the status line and `--seed`.
