@@ -15,6 +15,11 @@
 8. What the advice says of the herd is true, and she's only told to wait where that can help.
 9. A swimmer never changes lines, or has its line wiped out, unless the old cow is swimming within
    its sight and is at least as far across as it is.
+10. In a migration, every animal that set out or was born is counted exactly once: still with the
+    herd, or dropped out at one river. Nobody but the old cow goes on without reaching the ramp.
+11. A try that I abandon changes nothing but the count of tries.
+12. Rules 1 to 9 hold in every crossing. For the same herd number and keys, the migration's first
+    river gives every animal the same fate as practice at the Sand River does.
 
 ## Other rules
 - An animal sees everything within a fixed distance, which is shorter at the Grumeti. Bodies don't
@@ -47,5 +52,37 @@
 - A crossing is over when the old cow has landed or washed up, and nobody is swimming.
 - The result gives each calf's distance below the ramp where it washed up, wherever it's jostled later.
 - The rating counts calves at the ramp: three stars for all, two for three quarters, one for a third.
-- Any river can be skipped. After the third, the first comes again with the next herd. Nothing is saved.
+- Nothing is saved.
 - The game pauses while the window is smaller than 80 by 24.
+
+### The migration
+- The same herd number and keys give the same migration. How long I look at a card makes no difference.
+- Those washed up or left on the bank drop out for good, but the old cow always goes on.
+- Mvua and Nuru are born on the way to the Grumeti, and Pendo and Radi on the way to the Mara. Their
+  thresholds and strength are drawn as any calf's are. Each calf keeps its name and threshold.
+- At each new river the adults are ranked by their last threshold, with ties in herd order. The first
+  six get a threshold of 1, the next six 2, and so on. Every follower's place on the bank, and how
+  long it watches, are drawn afresh.
+- Each adult and calf arrives with the strength that it set out or was born with. The old cow gets
+  back half of what she lacks, rounded down.
+- It ends after the Mara, or at an earlier river if no adult reached the ramp. The old cow doesn't
+  count as an adult. Nobody is born after that.
+- `n` does nothing until the crossing is over. The line under the river then says that it goes on with
+  so many adults and calves, not counting those to be born, or that it ends the migration.
+- `r` restarts the river with the herd exactly as it arrived, even after the result. A try in which
+  no time passed isn't counted.
+- The bottom line gives the river's number, of three.
+- The Grumeti and the Mara open with a card, which only Enter or Space closes. It gives the counts of
+  adults and calves, names the newborn and says what's hard there. `r`, `n` and steering do nothing
+  until it's closed, and a retry doesn't show it again.
+- The last card gives each river's fates and tries, and names each calf that was born once. It always
+  fits 80 by 24. On it, `r` starts this herd again and `n` the next, with the tries counted afresh.
+- Its stars go by the calves at the Mara's ramp: three for all 16, two for 12 and one for 6. Calves at
+  an earlier ramp, where no adult landed, are named as at that ramp but earn no stars.
+- The help can be opened over either card, and closing it brings that card back.
+
+### Practice
+- `--river` takes `sand`, `grumeti` or `mara`. Any other name is refused, with exit code 2.
+- Each river has its own fresh herd, and can be skipped at any time. After the Mara comes the Sand
+  River with the next herd, still in practice.
+- It shows nothing of the migration: neither card, no river's number, and no word of it in the help.
