@@ -31,6 +31,9 @@ pub spec fn Stride.is_at_most(self, speed: Int) -> Bool { @x.abs() <= speed and 
 
 pub data Animal {
   kind: Kind,
+  // Which of its kind it is, counting from 0 as they set out or were born. A calf's name goes by
+  // it.
+  number: Size = 0,
   // How many neighbors it has to see go before it dares.
   threshold: Size,
   // How many more ticks it has to watch that many go before it moves to follow.
@@ -48,6 +51,11 @@ pub data Animal {
 
 // What a tick of swimming costs. Rough water adds to that, and so does fighting it.
 fn effort(stride: Stride, current: Speed) -> Size { 20 + current / 2 + max(-stride.x, 0) }
+
+// It has all that an animal keeps through a crossing.
+pub spec fn Animal.is_same_animal(self, other: Animal) -> Bool {
+  @kind == other.kind and @number == other.number and @threshold == other.threshold
+}
 
 pub fn Animal.is_spent(self) -> Bool { @stamina == 0 }
 

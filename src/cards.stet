@@ -2,6 +2,7 @@
 import extra/term_ui as ui
 import extra/tui { Run, Style }
 import ./animal { Animal, Kind }
+import ./herd
 import ./outcome
 import ./river { River }
 import ./scene
@@ -24,7 +25,7 @@ fn roll_call(names: [Text], title: Str, style: Style) {
 }
 
 pub fn result(animals: [Animal], stream: River) {
-  proved require outcome.has_names_for(animals)
+  proved require herd.has_names_for(animals)
 
   rating = outcome.rate(animals)
   ui.panel("{rating.stars} {rating.verdict}", width: :fixed(card_width), padding: (1, 0), () => {

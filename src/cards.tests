@@ -44,7 +44,7 @@ fn row(title: Str, fates: [Fate]) -> Text {
 fn expect_true_card(cow: Fate, adults: [Fate], calves: [Fate]) {
   animals = [animal_with(:old_cow, cow)]
     + adults.map(fate => animal_with(:adult, fate))
-    + calves.map(fate => animal_with(:calf, fate))
+    + List.filled_by(calves.size, number => Animal { ..animal_with(:calf, calves[number]), number })
   var at_ramp = List<Text>(), washed_up = List<Text>(), left_behind = List<Text>()
   for number, fate in calves {
     name = names.words().list()[number]

@@ -23,6 +23,7 @@ pub type Crossing {
   claim @animals.count(beast => beast.kind == :calf) == @stream.calves
   claim every index, beast in @animals { (beast.kind == :old_cow) == (index == 0) }
   claim every beast in @animals { beast.is_where_it_says(@stream) }
+  claim herd.has_names_for(@animals)
   // Only the old cow would go with nobody to follow.
   claim every index in 1..@animals.size { @animals[index].threshold >= 1 }
   // Whoever has gone in has the line of a real plunge. So while there's only one, they all keep it.
@@ -167,9 +168,9 @@ fn Crossing.stride(self, index: Size, current: Speed, dares: Bool) -> Stride {
 
 // What may become of one animal in a tick.
 spec fn is_lawful_step(before: Animal, after: Animal, animals: [Animal], stream: River) -> Bool {
-  is_same_animal = after.kind == before.kind and after.threshold == before.threshold
   has_seen_enough = herd.seen_to_have_gone(animals, before.place, stream.sight) >= before.threshold
-  is_same_animal and after.stamina <= before.stamina and match (before.state, after.state) {
+  is_no_stronger = after.stamina <= before.stamina
+  after.is_same_animal(before) and is_no_stronger and match (before.state, after.state) {
     (:waiting, :waiting) | (:swimming, :swimming) | (:landed, :landed) => true
     (:swept, :swept) => after.washed_up_at == before.washed_up_at
     (:waiting, :swimming) => has_seen_enough and before.qualms == 0 and after.place.y == 0

@@ -9,10 +9,20 @@ type Threshold = Int where 1 <= it <= river.max_herd
 
 const adults_per_threshold = 6
 
-fn scatter(kind: Kind, threshold: Threshold, edit rng: random.Rng) -> Animal {
+pub const calf_names: [Str; river.max_calves] = [
+  "Amani", "Bahati", "Chui", "Dogo", "Enzi", "Furaha", "Gumba", "Hodari", "Imara", "Jua", "Kito",
+  "Lulu", "Mvua", "Nuru", "Pendo", "Radi",
+]
+
+pub spec fn has_names_for(animals: [Animal]) -> Bool {
+  every beast in animals { beast.kind != :calf or beast.number < calf_names.size }
+}
+
+fn scatter(kind: Kind, number: Size, threshold: Threshold, edit rng: random.Rng) -> Animal {
   place = Place { x: rng.between(40_000, 78_000), y: rng.between(-9500, -2000) }
   qualms = 2 * threshold + rng.between(1, 10 + 5 * threshold)
-  Animal { kind, threshold, qualms, place, stamina: kind.stamina * rng.between(85, 115) / 100 }
+  stamina = kind.stamina * rng.between(85, 115) / 100
+  Animal { kind, number, threshold, qualms, place, stamina }
 }
 
 // Returns a herd that's grazing along the near bank. The old cow comes first.
@@ -22,6 +32,7 @@ pub fn gather(stream: River, seed: Int) -> List<Animal> {
   claim every index, beast in result { (beast.kind == :old_cow) == (index == 0) }
   claim every beast in result { beast.state == :waiting and beast.is_where_it_says(stream) }
   claim every beast in result { beast.plunge == 0 }
+  claim has_names_for(result)
 
   claim every index in 1..result.size { result[index].threshold >= 1 }
 
@@ -36,7 +47,7 @@ pub fn gather(stream: River, seed: Int) -> List<Animal> {
     // This and the next loop's save the prover a long search.
     invariant animals.count(beast => beast.kind == :calf) == 0
 
-    animals.push(scatter(:adult, 1 + number / adults_per_threshold, edit rng))
+    animals.push(scatter(:adult, number, 1 + number / adults_per_threshold, edit rng))
   }
 
   // Calves go early, since they're slow and the adults will pass them.
@@ -44,7 +55,7 @@ pub fn gather(stream: River, seed: Int) -> List<Animal> {
     // As above.
     invariant animals.count(beast => beast.kind == :calf) == number
 
-    animals.push(scatter(:calf, rng.between(2, 5), edit rng))
+    animals.push(scatter(:calf, number, rng.between(2, 5), edit rng))
   }
 
   animals

@@ -3,15 +3,6 @@ import ./animal { Animal, Kind, State }
 import ./herd { Tally }
 import ./river { River }
 
-const calf_names: [Str; river.max_calves] = [
-  "Amani", "Bahati", "Chui", "Dogo", "Enzi", "Furaha", "Gumba", "Hodari", "Imara", "Jua", "Kito",
-  "Lulu", "Mvua", "Nuru", "Pendo", "Radi",
-]
-
-pub spec fn has_names_for(animals: [Animal]) -> Bool {
-  animals.count(beast => beast.kind == :calf) <= calf_names.size
-}
-
 pub table Rating | stars: Str | verdict: Str {
   none_lost      | "★★★"      | "A living breakwater. Every calf is over."
   most_saved     | "★★☆"      | "The column held, and most of the calves are over."
@@ -68,16 +59,16 @@ pub fn rate(animals: [Animal]) -> Rating {
 
 // Names the calves that are in `state`, and says how far below the ramp each one washed up.
 pub fn calves_in(state: State, animals: [Animal], stream: River) -> List<Text> {
-  proved require has_names_for(animals)
+  proved require herd.has_names_for(animals)
   claim result.size == number_of(animals, :calf, state)
 
   var names = List<Text>()
   calves = animals.filter(beast => beast.kind == :calf)
-  for number, calf in calves {
-    invariant names.size == calves[..number].count(beast => beast.state == state)
+  for index, calf in calves {
+    invariant names.size == calves[..index].count(beast => beast.state == state)
 
     if calf.state != state { continue }
-    name = calf_names[number]
+    name = herd.calf_names[calf.number]
     if calf.washed_up_at is some(x) {
       names.push("{name} {(x - stream.ramp_end) / 1000 + 1}m")
     } else {

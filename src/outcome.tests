@@ -1,9 +1,9 @@
 import ./river { Place }
 
-fn calf(state: State, x: river.Along = 0) -> Animal {
+fn calf(state: State, x: river.Along = 0, number: Size = 0) -> Animal {
   place = Place { x, y: river.width }
   washed_up_at: river.Along? = if state is :swept { x } else { none }
-  Animal { kind: :calf, threshold: 3, place, stamina: 0, state, washed_up_at }
+  Animal { kind: :calf, number, threshold: 3, place, stamina: 0, state, washed_up_at }
 }
 
 fn rating(landed: Size, swept: Size, waiting: Size = 0) -> Rating {
@@ -24,10 +24,20 @@ test "the rating goes by the share of calves that reached the ramp" {
 
 test "each calf keeps its name, and one that washed up has its distance" {
   adult = Animal { ..calf(:swept), kind: :adult }
-  animals = [adult, calf(:landed), calf(:swept, river.mara.ramp_end + 11_500), calf(:landed)]
+  animals = [
+    adult,
+    calf(:landed),
+    calf(:swept, river.mara.ramp_end + 11_500, 1),
+    calf(:landed, number: 2),
+  ]
   expect calves_in(:landed, animals, river.mara) == ["Amani", "Chui"]
   expect calves_in(:swept, animals, river.mara) == ["Bahati 12m"]
   expect calves_in(:waiting, animals, river.mara).is_empty()
+}
+
+test "a calf's name doesn't depend on which others are in the herd" {
+  animals = [calf(:landed, number: 2), calf(:landed, number: 15)]
+  expect calves_in(:landed, animals, river.mara) == ["Chui", "Radi"]
 }
 
 test "the stars are three for all, two for three quarters and one for a third" {
