@@ -1,8 +1,6 @@
 // The state of the game. This module knows nothing about the screen.
 import ./crossing { Crossing }
-import ./river
-
-type Stage = Int where 0 <= it < river.route.size
+import ./river { Stage }
 
 pub type App {
   // The seed of the herd.
@@ -19,6 +17,10 @@ fn at_stage(stage: Stage, seed: u32) -> App {
 }
 
 pub fn App.new(seed: u32) -> App { App { ..at_stage(0, seed), is_paused: true } }
+
+pub fn App.practice(stage: Stage, seed: u32) -> App {
+  App { ..at_stage(stage, seed), is_paused: true }
+}
 
 pub fn App.retry(edit self) { self = at_stage(@stage, @seed) }
 

@@ -1,4 +1,4 @@
-// breakwater [--seed N]
+// breakwater [--seed N] [--river sand|grumeti|mara]
 //
 // Runs the game on the terminal until the player quits.
 
@@ -12,14 +12,22 @@ import screen_io { ScreenIo }
 import terminal
 import extra/term_ui as ui
 import ./app { App }
+import ./river { Stage }
 import ./view
+
+table RiverName | stage: Stage {
+  sand          | 0
+  grumeti       | 1
+  mara          | 2
+}
 
 // Lead a herd of wildebeest across a river.
 data Options {
-  seed: u32?,  // play the herd with this number, and not a random one
+  seed: u32?,         // play the herd with this number, and not a random one
+  river: RiverName?,  // practice from this river on, with a fresh herd at each
 }
 
-Options is cli.Cli { seed as "--seed N" }
+Options is cli.Cli { seed as "--seed N", river as "--river" }
 
 // How long the program has to finish after a signal such as SIGTERM.
 const time_to_stop = 5s
@@ -39,7 +47,8 @@ fn run_on_screen(edit app: App) -> ui.Ending {
 
 fn main() -> u8 {
   options = cli.read<Options>("breakwater") catch e { return cli.report(e) }
-  var app = App.new(options.seed else u32(Random.below(10_000)))
+  seed = options.seed else u32(Random.below(10_000))
+  var app = if options.river is some(name) { App.practice(name.stage, seed) } else { App.new(seed) }
   ending = run_on_screen(edit app) catch e {
     return io.report(1, "breakwater: can't use the terminal: {e}")
   }

@@ -47,3 +47,21 @@ test "a seed that isn't a number is refused" {
   Env.arguments = ["--seed", each("many", "-1")]
   expect main() == 2
 }
+
+test "--river chooses where practice starts, with that river's own herd" {
+  run_as_written()
+  (name, title, waiting) = each(
+    ("sand", "Sand River 1.65 m/s", 100),
+    ("grumeti", "Grumeti 1.95 m/s", 90),
+    ("mara", "Mara 2.25 m/s", 100),
+  )
+  Env.arguments = ["--river", name]
+  Stdin.after(1s, "q")
+  expect main() == 0 and Stdout.out.contains(title) and Stdout.out.contains("{waiting} waiting")
+}
+
+test "any other river is refused, with the three names" {
+  Env.arguments = ["--river", each("nile", "Mara", "")]
+  expect main() == 2
+  expect Log.lines.any(line => ["sand", "grumeti", "mara"].all(name => line.contains(name)))
+}

@@ -80,6 +80,7 @@ pub const mara = River {
 
 // The rivers of the migration, from the easiest.
 pub const route = [sand, grumeti, mara]
+pub type Stage = Int where 0 <= it < route.size
 
 // The river rises a little this often, so that waiting for stragglers has a price.
 pub const ticks_per_rise = 20

@@ -2,15 +2,15 @@
 
 type Player { app: App, session: ui.Session }
 
-fn Player.at_start(size: (Int, Int) = (80, 24)) -> Player {
-  var player = Player { app: App.new(1), session: ui.Session.new(size) }
+fn Player.at_start(size: (Int, Int) = (80, 24), take app: App = App.new(1)) -> Player {
+  var player = Player { app, session: ui.Session.new(size) }
   _ = player.screen()
   player
 }
 
 // Returns a player who has closed the help.
-fn Player.new() -> Player {
-  var player = Player.at_start()
+fn Player.new(take app: App = App.new(1)) -> Player {
+  var player = Player.at_start(app: app)
   player.press("\r")
   player
 }
@@ -124,8 +124,8 @@ test "the result comes up on the very tick that the last swimmer is out" {
   expect player.screen().contains("reached the ramp")
 }
 
-test "n goes on to the next river" {
-  var player = Player.new()
+test "in practice, n goes on to the next river" {
+  var player = Player.new(App.practice(0, 1))
   player.press("n")
   expect player.app.crossing.stream == river.grumeti
 }
@@ -209,4 +209,37 @@ test "the status line shows the river rising and the old cow tiring, at ten tick
   expect player.app.crossing.ticks == 200 and player.screen().starts_with("Sand River 1.75 m/s")
   expect 75_000 < player.app.crossing.cow().stamina <= 87_500
   expect player.screen().lines()[0].ends_with("███████░")
+}
+
+// Presses each key and waits for that many ticks. Then presses Up, and waits for the result.
+fn Player.cross(edit self, moves: [(Str, Int)]) {
+  for (key, ticks) in moves {
+    @press(key)
+    @wait(ticks)
+  }
+
+  @press("w")
+  while not @app.crossing.is_over() { @wait(1) }
+}
+
+// Whether these words are on the screen in this order, whatever spaces and borders part them.
+fn Player.shows(edit self, words: Str) -> Bool {
+  " {@screen().replace("│", " ").words().list().join(" ")} ".contains(" {words} ")
+}
+
+test "practice at the Mara has a fresh herd, and n brings the next to the Sand River at any time" {
+  var player = Player.new(App.practice(2, 7))
+  expect player.app.crossing == Crossing.new(river.mara, 7) and player.shows("100 waiting")
+  if each(false, true) {
+    player.cross([("a", 57), (" ", 100), ("w", 15), (" ", 30), ("w", 90), ("s", 104)])
+    expect player.shows("Adults 82 1 0 Calves 13 3 0")
+    expect player.shows("Press r to try this crossing again, or n for the next river.")
+  }
+
+  player.press("n")
+  expect player.shows("Sand River 1.65 m/s 100 waiting") and player.shows("herd 8")
+  player.press("n")
+  expect player.app.crossing == Crossing.new(river.grumeti, 8)
+  player.wait(1)
+  expect player.app.crossing.ticks == 1
 }
