@@ -40,6 +40,8 @@ pub data Animal {
   qualms: Size = 0,
   place: Place,
   stamina: Stamina,
+  // The strength that it set out or was born with.
+  full_stamina: Stamina = 0,
   state: State = :waiting,
   // How many more ticks it will swim with a will, if it finds nobody to follow.
   resolve: Size = full_resolve,
@@ -54,7 +56,10 @@ fn effort(stride: Stride, current: Speed) -> Size { 20 + current / 2 + max(-stri
 
 // It has all that an animal keeps through a crossing.
 pub spec fn Animal.is_same_animal(self, other: Animal) -> Bool {
-  @kind == other.kind and @number == other.number and @threshold == other.threshold
+  @kind == other.kind
+    and @number == other.number
+    and @threshold == other.threshold
+    and @full_stamina == other.full_stamina
 }
 
 pub fn Animal.is_spent(self) -> Bool { @stamina == 0 }
@@ -66,6 +71,9 @@ pub fn Animal.is_following(self) -> Bool { @kind != :old_cow and @state == :swim
 pub fn Animal.is_cut_off(self) -> Bool { @state == :swimming and @resolve == 0 }
 
 pub fn Animal.is_out(self) -> Bool { @state is :landed | :swept }
+
+// Whether it stays with the herd, if the crossing ends like this.
+pub fn Animal.goes_on(self) -> Bool { @kind == :old_cow or @state == :landed }
 
 pub spec fn Animal.is_where_it_says(self, stream: River) -> Bool {
   (@washed_up_at is not none) == (@state == :swept) and match @state {

@@ -1,6 +1,6 @@
 // The herd as a whole: who's in it, who dares to go, and where they all are.
 import random
-import ./animal { Animal, Kind, State }
+import ./animal { Animal, Kind, Stamina, State }
 import ./river { Place, River }
 
 pub data Tally { waiting: Size, swimming: Size, landed: Size, swept: Size }
@@ -22,7 +22,24 @@ fn scatter(kind: Kind, number: Size, threshold: Threshold, edit rng: random.Rng)
   place = Place { x: rng.between(40_000, 78_000), y: rng.between(-9500, -2000) }
   qualms = 2 * threshold + rng.between(1, 10 + 5 * threshold)
   stamina = kind.stamina * rng.between(85, 115) / 100
-  Animal { kind, number, threshold, qualms, place, stamina }
+  Animal { kind, number, threshold, qualms, place, stamina, full_stamina: stamina }
+}
+
+fn old_cow(stamina: Stamina) -> Animal {
+  place = Place { x: 52_000, y: -1000 }
+  Animal { kind: :old_cow, threshold: 0, place, stamina, full_stamina: Kind.old_cow.stamina }
+}
+
+// Every threshold has its share of adults, so that a herd that's bunched can always be started.
+fn threshold_for(rank: Size) -> Threshold {
+  proved require rank < river.max_herd
+
+  1 + rank / adults_per_threshold
+}
+
+// Calves go early, since they're slow and the adults will pass them.
+fn new_calf(number: Size, edit rng: random.Rng) -> Animal {
+  scatter(:calf, number, rng.between(2, 5), edit rng)
 }
 
 // Returns a herd that's grazing along the near bank. The old cow comes first.
@@ -37,26 +54,55 @@ pub fn gather(stream: River, seed: Int) -> List<Animal> {
   claim every index in 1..result.size { result[index].threshold >= 1 }
 
   var rng = random.new(seed)
-  start = Place { x: 52_000, y: -1000 }
-  var animals: List<Animal> = [
-    Animal { kind: :old_cow, threshold: 0, place: start, stamina: Kind.old_cow.stamina },
-  ]
-
-  // Every threshold has its share of adults, so that a herd that's bunched can always be started.
+  var animals: List<Animal> = [old_cow(Kind.old_cow.stamina)]
   for number in 0..stream.adults {
     // This and the next loop's save the prover a long search.
     invariant animals.count(beast => beast.kind == :calf) == 0
 
-    animals.push(scatter(:adult, number, 1 + number / adults_per_threshold, edit rng))
+    animals.push(scatter(:adult, number, threshold_for(number), edit rng))
   }
 
-  // Calves go early, since they're slow and the adults will pass them.
   for number in 0..stream.calves {
     // As above.
     invariant animals.count(beast => beast.kind == :calf) == number
 
-    animals.push(scatter(:calf, number, rng.between(2, 5), edit rng))
+    animals.push(new_calf(number, edit rng))
   }
+
+  animals
+}
+
+// How many adults come before the one at `index`, by threshold and then in herd order.
+fn rank_of(animals: [Animal], index: Size) -> Size {
+  proved require index < animals.size
+
+  threshold = animals[index].threshold
+  animals[..index].count(other => other.kind == :adult and other.threshold <= threshold)
+    + animals[index + 1..].count(other => other.kind == :adult and other.threshold < threshold)
+}
+
+// Returns the survivor at `index`, as it comes to the next river.
+fn rested(survivors: [Animal], index: Size, edit rng: random.Rng) -> Animal {
+  proved require index < survivors.size
+
+  beast = survivors[index]
+  Animal { kind, number, stamina, full_stamina, .. } = beast
+  threshold = match kind {
+    :old_cow => return old_cow(stamina + (Kind.old_cow.stamina - stamina) / 2)
+    :adult => threshold_for(rank_of(survivors, index))
+    :calf => beast.threshold
+  }
+
+  Animal { ..scatter(kind, number, threshold, edit rng), stamina: full_stamina, full_stamina }
+}
+
+// Returns the survivors of one river as they graze along the near bank of the next, in the same
+// order. After them come the calves that were born on the way, with these numbers.
+pub fn regather(survivors: [Animal], newborn: [Size], edit rng: random.Rng) -> List<Animal> {
+  var animals = List<Animal>()
+  for index in 0..survivors.size { animals.push(rested(survivors, index, edit rng)) }
+
+  for number in newborn { animals.push(new_calf(number, edit rng)) }
 
   animals
 }

@@ -39,3 +39,63 @@ test "each animal watches a while before it goes, and the timid longest" (seed: 
   expect not most_timid.is_empty()
   expect boldest.all(bold => most_timid.all(timid => bold.qualms <= timid.qualms))
 }
+
+fn regathered(survivors: [Animal], newborn: [Size] = [], seed: Int = 1) -> List<Animal> {
+  var rng = random.new(seed)
+  regather(survivors, newborn, edit rng)
+}
+
+test "the old cow gets back half of what she lacks, rounded down" {
+  (had, has) = each((40_000, 70_000), (0, 50_000), (99_999, 99_999), (1, 50_000), (99_998, 99_999))
+  state = each(State.landed, State.swept)
+  cow = Animal { ..old_cow(had), place: Place { x: 60_000, y: river.width }, state, plunge: 2 }
+  expect regathered([cow]) == [old_cow(has)]
+}
+
+type FewThresholds = Int where 1 <= it <= 4
+
+test "the adults step up by their last threshold, with ties in herd order, whatever that order" (
+  thresholds: [FewThresholds; 20],
+) {
+  calf = Animal { ..adult(0, 0, :landed, 2), kind: :calf }
+  adults = List.filled_by(20, n => Animal { ..adult(0, 0, :landed, thresholds[n]), number: n })
+  animals = regathered([old_cow(0), calf] + adults)
+  for rank, beast in adults.sorted_by(other => other.threshold) {
+    expect animals[2 + beast.number].threshold == 1 + rank / 6
+  }
+}
+
+test "survivors arrive rested and scattered, and watch for as long as their thresholds say" (
+  seed: Int,
+) {
+  set_out = gather(river.sand, seed).filter(beast => beast.kind == :old_cow or beast.number % 3 > 0)
+  survivors = set_out.map(beast => Animal {
+    ..beast,
+    place: Place { x: 45_000, y: river.width },
+    state: :landed,
+    stamina: 5,
+    qualms: 0,
+    resolve: 0,
+    plunge: 3,
+  })
+
+  animals = regathered(survivors, seed: seed)
+  expect animals.size == set_out.size and Set.of(animals.map(beast => beast.place.x)).size > 50
+  for index in 1..animals.size {
+    (was, beast) = (set_out[index], animals[index])
+    expect beast
+      == Animal { ..was, place: beast.place, qualms: beast.qualms, threshold: beast.threshold }
+    expect beast.kind == :adult or beast.threshold == was.threshold
+    expect 40_000 <= beast.place.x <= 78_000 and -9500 <= beast.place.y <= -2000
+    expect 2 * beast.threshold < beast.qualms <= 7 * beast.threshold + 10
+  }
+}
+
+test "the newborn come last, and are drawn as any calf is" (seed: Int) {
+  animals = regathered([old_cow(0)], [12, 13], seed)
+  expect animals[1..].map(beast => (beast.kind, beast.number)) == [(:calf, 12), (:calf, 13)]
+  for calf in animals[1..] {
+    expect 2 <= calf.threshold <= 5 and 20_400 <= calf.stamina <= 27_600
+    expect calf.state == :waiting and calf.full_stamina == calf.stamina
+  }
+}
