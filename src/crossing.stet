@@ -57,6 +57,12 @@ pub fn Crossing.new(stream: River, seed: Int) -> Crossing {
   Crossing { stream, animals: herd.gather(stream, seed) }
 }
 
+// The river, with this herd in place of its own.
+pub fn Crossing.of(stream: River, take animals: List<Animal>) -> Crossing {
+  calves = animals.count(beast => beast.kind == :calf)
+  Crossing { stream: River { ..stream, adults: animals.size - 1 - calves, calves }, animals }
+}
+
 pub fn Crossing.cow(self) -> Animal { @animals[0] }
 
 pub fn Crossing.tally(self) -> herd.Tally {

@@ -1,6 +1,7 @@
 // Whole crossings, led by a scripted player, to check that leading well is what pays.
 import ./crossing { Crossing }
 import ./heading { Arrow }
+import ./migration { Migration }
 import ./outcome
 import ./river { River }
 
@@ -29,8 +30,12 @@ fn is_alone(crossing: Crossing) -> Bool {
 }
 
 fn lead(stream: River, seed: Int, plan: Plan) -> Crossing {
-  var crossing = Crossing.new(stream, seed), hesitation = plan.hesitation_ticks
-  entry = stream.ramp_start + 2000 - plan.slant
+  lead_from(Crossing.new(stream, seed), plan)
+}
+
+fn lead_from(start: Crossing, plan: Plan) -> Crossing {
+  var crossing = start, hesitation = plan.hesitation_ticks
+  entry = start.stream.ramp_start + 2000 - plan.slant
   point(edit crossing, [:left])
   while crossing.cow().place.x > entry { crossing.tick() }
 
@@ -70,6 +75,18 @@ fn percent_saved(stream: River, plan: Plan) -> Int {
 
 test "a dense, slanting column gets most calves over every river" {
   expect percent_saved(each(river.route), Plan {}) >= 80
+}
+
+fn calves_brought_through(seed: u32) -> Int {
+  var journey = Migration.new(seed)
+  while not journey.has_ended() { journey.accept(lead_from(journey.arrival, Plan {}).animals) }
+
+  expect journey.legs.size == 3
+  outcome.tally_of(journey.legs[2].animals, :calf).landed
+}
+
+test "with no retries, a good leader brings two thirds of the calves through the migration" {
+  expect [1, 2, 3].sum(seed => calves_brought_through(u32(seed))) >= 32
 }
 
 test "a column that goes straight across loses most calves" {
