@@ -2,6 +2,8 @@
 import ./animal { Animal }
 import ./crossing { Crossing }
 import ./herd
+import ./migration { Migration }
+import ./outcome
 import ./steering
 
 pub table Advice | words: Str                                     | is_urgent: Bool {
@@ -120,4 +122,12 @@ pub fn advise(crossing: Crossing) -> Advice {
   if cow.state is :swimming and cow.is_spent() { return :spent }
   has_column = crossing.animals.any(beast => beast.is_following())
   if has_column { with_column(crossing) } else { without_column(crossing) }
+}
+
+// In a migration, this takes the place of the words for `:over`.
+pub fn what_comes_next(journey: Migration, animals: [Animal]) -> Text {
+  if journey.ends_with(animals) { return "Press r to try again, or n to end the migration." }
+  adults = outcome.tally_of(animals, :adult).landed
+  calves = outcome.tally_of(animals, :calf).landed
+  "Press r to try again, or n to go on with {outcome.head_count(adults, calves)}."
 }

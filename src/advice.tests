@@ -189,3 +189,19 @@ test "a leader who goes in unseen, and then does as advised, isn't left to hold 
 
   expect advise(crossing) == :lead
 }
+
+test "after a crossing, the line counts those that would go on, or says that it's the end" {
+  (adults, calves, words) = each(
+    (87, 12, "go on with 87 adults and 12 calves"),
+    (1, 1, "go on with 1 adult and 1 calf"),
+    (2, 0, "go on with 2 adults and 0 calves"),
+    (0, 12, "end the migration"),
+  )
+  journey = Migration.new(1)
+  animals = journey.arrival.animals.map(beast => {
+    is_over = beast.number < if beast.kind is :calf { calves } else { adults }
+    Animal { ..beast, state: if is_over { :landed } else { :waiting } }
+  })
+
+  expect what_comes_next(journey, animals) == "Press r to try again, or n to {words}."
+}

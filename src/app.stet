@@ -1,40 +1,68 @@
 // The state of the game. This module knows nothing about the screen.
 import ./crossing { Crossing }
+import ./heading { Arrow }
+import ./migration { Migration }
 import ./river { Stage }
+
+// In practice, each river has a fresh herd.
+pub type Mode = migration(Migration) | practice(Stage)
 
 pub type App {
   // The seed of the herd.
   pub readonly seed: u32,
-  // Which of the rivers the herd has come to.
-  pub readonly stage: Stage,
-  pub crossing: Crossing,
+  pub readonly mode: Mode,
+  // The try that's being played.
+  pub readonly crossing: Crossing,
   // The help is shown for as long as the game is paused.
   pub is_paused: Bool = false,
 }
 
 fn at_stage(stage: Stage, seed: u32) -> App {
-  App { seed, stage, crossing: Crossing.new(river.route[stage], seed) }
+  App { seed, mode: :practice(stage), crossing: Crossing.new(river.route[stage], seed) }
 }
 
-pub fn App.new(seed: u32) -> App { App { ..at_stage(0, seed), is_paused: true } }
+fn migrating(take journey: Migration) -> App {
+  App { seed: journey.seed, crossing: journey.arrival, mode: :migration(journey) }
+}
+
+pub fn App.new(seed: u32) -> App { App { ..migrating(Migration.new(seed)), is_paused: true } }
 
 pub fn App.practice(stage: Stage, seed: u32) -> App {
   App { ..at_stage(stage, seed), is_paused: true }
 }
 
-pub fn App.retry(edit self) { self = at_stage(@stage, @seed) }
+pub fn App.steer(edit self, arrow: Arrow) { @crossing.steer(arrow) }
 
-// After the last river, the migration starts again with a new herd.
-pub fn App.move_on(edit self) {
-  self = if @stage + 1 < river.route.size {
-    at_stage(@stage + 1, @seed)
-  } else {
-    at_stage(0, @seed +% 1)
+pub fn App.hold(edit self) { @crossing.hold() }
+
+pub fn App.tick(edit self) { @crossing.tick() }
+
+pub fn App.retry(edit self) {
+  match @mode {
+    :practice(stage) => self = at_stage(stage, @seed)
+    :migration(journey) => {
+      var next = journey
+      next.abandon(@crossing)
+      self = migrating(next)
+    }
   }
 }
 
-test "moving on visits each river, and then brings a new herd" {
-  var app = App.new(7)
+// After the last river, the first comes again with a new herd.
+pub fn App.move_on(edit self) {
+  match @mode {
+    :practice(stage) if stage + 1 < river.route.size => self = at_stage(stage + 1, @seed)
+    :practice(_) => self = at_stage(0, @seed +% 1)
+    :migration(journey) => if @crossing.is_over() {
+      var next = journey
+      next.accept(@crossing.animals)
+      self = migrating(if next.has_ended() { Migration.new(@seed +% 1) } else { next })
+    }
+  }
+}
+
+test "in practice, moving on visits each river, and then brings a new herd" {
+  var app = App.practice(0, 7)
   for name in ["Sand River", "Grumeti", "Mara"] {
     expect app.crossing.stream.name == name and app.seed == 7
     app.move_on()
@@ -43,11 +71,11 @@ test "moving on visits each river, and then brings a new herd" {
   expect app == at_stage(0, 8)
 }
 
-test "a retry is the same herd at the same river, before it rose" {
-  var app = App.new(7)
+test "in practice, a retry is the same herd at the same river, before it rose" {
+  var app = App.practice(0, 7)
   app.move_on()
   start = app
-  for _ in 0..50 { app.crossing.tick() }
+  for _ in 0..50 { app.tick() }
 
   app.retry()
   expect app == start

@@ -9,7 +9,7 @@ import ./river { Stage }
 pub data Leg { animals: List<Animal>, tries: Size }
 
 pub type Migration {
-  seed: u32,
+  pub readonly seed: u32,
   // The farthest river that the herd has come to.
   pub readonly stage: Stage = 0,
   // That river and the herd, before any time has passed. Every try starts from this.

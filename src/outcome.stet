@@ -78,3 +78,7 @@ pub fn calves_in(state: State, animals: [Animal], stream: River) -> List<Text> {
 
   names
 }
+
+pub fn head_count(adults: Size, calves: Size) -> Text {
+  "{adults.with_noun("adult", "adults")} and {calves.with_noun("calf", "calves")}"
+}

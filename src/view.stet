@@ -38,7 +38,7 @@ pub fn show(edit app: App) {
     if ui.is_pressed(:char('r')) { app.retry() }
     if ui.is_pressed(:char('n')) { app.move_on() }
     if not app.is_paused {
-      play(edit app.crossing)
+      play(edit app)
       if ui.is_pressed(:char('p')) or ui.is_pressed(:char('?')) { app.is_paused = true }
     } else if [Key.enter, :char(' '), :char('p'), :char('?')].any(key => ui.is_pressed(key)) {
       app.is_paused = false
@@ -53,16 +53,8 @@ fn draw(app: App) {
     height: :fixed(scene.rows),
     (edit frame) => scene.paint(edit frame, app.crossing),
   )
-  tip = advice.advise(app.crossing)
-  ui.label(tip.words, style: Style {
-    color: if tip.is_urgent { :yellow } else { :usual },
-    bold: tip.is_urgent,
-  })
-
-  ui.label(
-    "arrows steer  space hold  p help  r retry  n next river  q quit  herd {app.seed}",
-    style: Style { dim: true },
-  )
+  advice_line(app)
+  keys_line(app)
   if app.is_paused {
     ui.overlay(:center, () => cards.help())
   } else if app.crossing.is_over() {
@@ -92,13 +84,38 @@ fn status_line(crossing: Crossing) {
   })
 }
 
-fn play(edit crossing: Crossing) {
+fn advice_line(app: App) {
+  tip = advice.advise(app.crossing)
+  words: Text = match app.mode {
+    :migration(journey) if tip is :over => advice.what_comes_next(journey, app.crossing.animals)
+    else => tip.words
+  }
+
+  ui.label(words, style: Style {
+    color: if tip.is_urgent { :yellow } else { :usual },
+    bold: tip.is_urgent,
+  })
+}
+
+// With the longest herd number, this just fits.
+fn keys_line(app: App) {
+  rest: Text = match app.mode {
+    :migration(journey) => "q quit  river {journey.stage + 1} of {river.route.size}"
+    :practice(_) => "n next river  q quit"
+  }
+
+  ui.label("arrows steer  space hold  p help  r retry  {rest}  herd {app.seed}", style: Style {
+    dim: true,
+  })
+}
+
+fn play(edit app: App) {
   for arrow in Arrow.all {
     for key in keys_for(arrow) {
-      if ui.is_pressed(key) { crossing.steer(arrow) }
+      if ui.is_pressed(key) { app.steer(arrow) }
     }
   }
 
-  if ui.is_pressed(:char(' ')) { crossing.hold() }
-  if ui.every("tick", river.tick) { crossing.tick() }
+  if ui.is_pressed(:char(' ')) { app.hold() }
+  if ui.every("tick", river.tick) { app.tick() }
 }

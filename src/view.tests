@@ -1,4 +1,5 @@
 // A Session runs the view with no terminal.
+import ./herd
 
 type Player { app: App, session: ui.Session }
 
@@ -242,4 +243,69 @@ test "practice at the Mara has a fresh herd, and n brings the next to the Sand R
   expect player.app.crossing == Crossing.new(river.grumeti, 8)
   player.wait(1)
   expect player.app.crossing.ticks == 1
+}
+
+// With these, herd 7 loses an adult, Bahati and Lulu at the Sand River.
+const sand_moves = [("a", 55), (" ", 100), ("w", 15), (" ", 70)]
+const grumeti_moves = [("a", 74), (" ", 100), ("w", 15), (" ", 30)]
+
+test "in a migration n does nothing until the result, and then takes on those that landed" {
+  var player = Player.at_start(app: App.new(7))
+  player.press("n")
+  expect player.app == App.new(7)
+  player.press("\r")
+  for (key, ticks) in sand_moves.list() + [("w", 1000)] {
+    player.press(key)
+    for _ in 0..ticks {
+      if player.app.crossing.is_over() { break }
+      before = player.app
+      player.press("n")
+      expect player.app == before
+      player.wait(1)
+    }
+  }
+
+  expect player.shows("Adults 86 1 0 Calves 10 2 0") and player.shows("river 1 of 3")
+  expect player.shows("n to go on with 86 adults and 10 calves.")
+  player.press("n")
+  expect player.shows("Grumeti 1.95 m/s 99 waiting") and player.shows("river 2 of 3")
+}
+
+fn Player.at_grumeti() -> Player {
+  var player = Player.new(App.new(7))
+  player.cross(sand_moves)
+  player.press("n")
+  player
+}
+
+test "the Grumeti's result names just the calves that came to it" {
+  var player = Player.at_grumeti()
+  player.cross([])
+  names = player.screen().words().filter(word => herd.calf_names.has(word))
+  expect names.join(" ") == "Amani Chui Dogo Enzi Furaha Gumba Hodari Imara Jua Kito Mvua Nuru"
+}
+
+test "r brings back the herd exactly as it arrived, after the result or before it" {
+  var player = Player.at_grumeti()
+  arrival = player.app.crossing
+  player.cross(grumeti_moves)
+  player.press("r")
+  expect player.app.crossing == arrival
+  player.press("a")
+  player.wait(50)
+  player.press("r")
+  expect player.app.crossing == arrival and player.shows("Grumeti 1.95 m/s 99 waiting")
+}
+
+test "how long the result is left up makes no difference to the next river" {
+  var player = Player.new(App.new(7))
+  player.cross(sand_moves)
+  player.wait(100)
+  player.press("n")
+  expect player.app.crossing == Player.at_grumeti().app.crossing
+}
+
+test "the river's number and the longest herd number fit on the bottom line" {
+  var player = Player.new(App.new(u32.max_value()))
+  expect player.screen().lines()[23].ends_with("q quit  river 1 of 3  herd 4294967295")
 }
