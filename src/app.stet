@@ -13,6 +13,8 @@ pub type App {
   pub readonly mode: Mode,
   // The try that's being played.
   pub readonly crossing: Crossing,
+  // The river's card is shown, and the game waits, for as long as the herd is arriving.
+  pub readonly is_arriving: Bool = false,
   // The help is shown for as long as the game is paused.
   pub is_paused: Bool = false,
 }
@@ -31,6 +33,8 @@ pub fn App.practice(stage: Stage, seed: u32) -> App {
   App { ..at_stage(stage, seed), is_paused: true }
 }
 
+pub fn App.begin(edit self) { @is_arriving = false }
+
 pub fn App.steer(edit self, arrow: Arrow) { @crossing.steer(arrow) }
 
 pub fn App.hold(edit self) { @crossing.hold() }
@@ -38,6 +42,7 @@ pub fn App.hold(edit self) { @crossing.hold() }
 pub fn App.tick(edit self) { @crossing.tick() }
 
 pub fn App.retry(edit self) {
+  if @is_arriving { return }
   match @mode {
     :practice(stage) => self = at_stage(stage, @seed)
     :migration(journey) => {
@@ -56,7 +61,11 @@ pub fn App.move_on(edit self) {
     :migration(journey) => if @crossing.is_over() {
       var next = journey
       next.accept(@crossing.animals)
-      self = migrating(if next.has_ended() { Migration.new(@seed +% 1) } else { next })
+      self = if next.has_ended() {
+        migrating(Migration.new(@seed +% 1))
+      } else {
+        App { ..migrating(next), is_arriving: true }
+      }
     }
   }
 }

@@ -3,8 +3,9 @@ import extra/term_ui as ui
 import extra/tui { Run, Style }
 import ./animal { Animal, Kind }
 import ./herd
+import ./migration { Migration }
 import ./outcome
-import ./river { River }
+import ./river { River, Stage }
 import ./scene
 
 const card_width = 76
@@ -42,6 +43,28 @@ pub fn result(animals: [Animal], stream: River) {
     roll_call(outcome.calves_in(:landed, animals, stream), "At the ramp", scene.calf_style)
     roll_call(outcome.calves_in(:swept, animals, stream), "Washed up", scene.swept_style)
     roll_call(outcome.calves_in(:waiting, animals, stream), "Left behind", Style { bold: true })
+  })
+}
+
+table what_is_hard(stage: Stage) -> Str {
+  0 => ""  // The Sand River has no card.
+  1 => "Dust makes for short sight here. Keep the herd close, or it won't follow."
+  2 => "The water is fast here. The calves will need all the shelter they can get."
+}
+
+pub fn arrival(journey: Migration) {
+  stream = journey.arrival.stream
+  newborn = migration.newborn_at(journey.stage).map(number => herd.calf_names[number])
+  title = "The {stream.name}, river {journey.stage + 1} of {river.route.size}"
+  ui.panel(title, width: :fixed(card_width), padding: (1, 0), () => {
+    ui.text("The old cow arrives with {outcome.head_count(stream.adults, stream.calves)}.")
+    ui.styled_text([
+      Run { text: "Born on the way: ", style: scene.calf_style },
+      Run { text: newborn.join(" and ") },
+    ])
+    ui.text(what_is_hard(journey.stage))
+    ui.separator()
+    ui.label("Press Enter or Space to begin.", style: Style { bold: true }, align: :center)
   })
 }
 

@@ -38,7 +38,12 @@ pub fn show(edit app: App) {
     if ui.is_pressed(:char('r')) { app.retry() }
     if ui.is_pressed(:char('n')) { app.move_on() }
     if not app.is_paused {
-      play(edit app)
+      if not app.is_arriving {
+        play(edit app)
+      } else if ui.is_pressed(:enter) or ui.is_pressed(:char(' ')) {
+        app.begin()
+      }
+
       if ui.is_pressed(:char('p')) or ui.is_pressed(:char('?')) { app.is_paused = true }
     } else if [Key.enter, :char(' '), :char('p'), :char('?')].any(key => ui.is_pressed(key)) {
       app.is_paused = false
@@ -57,6 +62,8 @@ fn draw(app: App) {
   keys_line(app)
   if app.is_paused {
     ui.overlay(:center, () => cards.help())
+  } else if app.is_arriving and app.mode is :migration(journey) {
+    ui.overlay(:center, () => cards.arrival(journey))
   } else if app.crossing.is_over() {
     ui.overlay(:center, () => cards.result(app.crossing.animals, app.crossing.stream))
   }

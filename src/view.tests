@@ -271,10 +271,16 @@ test "in a migration n does nothing until the result, and then takes on those th
   expect player.shows("Grumeti 1.95 m/s 99 waiting") and player.shows("river 2 of 3")
 }
 
-fn Player.at_grumeti() -> Player {
+fn Player.at_grumetis_card() -> Player {
   var player = Player.new(App.new(7))
   player.cross(sand_moves)
   player.press("n")
+  player
+}
+
+fn Player.at_grumeti() -> Player {
+  var player = Player.at_grumetis_card()
+  player.press("\r")
   player
 }
 
@@ -308,4 +314,46 @@ test "how long the result is left up makes no difference to the next river" {
 test "the river's number and the longest herd number fit on the bottom line" {
   var player = Player.new(App.new(u32.max_value()))
   expect player.screen().lines()[23].ends_with("q quit  river 1 of 3  herd 4294967295")
+}
+
+test "the Grumeti opens with a card, and nothing happens until Enter or Space" {
+  var player = Player.at_grumetis_card()
+  expect player.shows("with 86 adults and 12 calves. Born on the way: Mvua and Nuru")
+  expect player.shows("short sight") and player.shows("Grumeti 1.95 m/s 99 waiting")
+  screen = player.screen()
+  app = player.app
+  for key in ["r", "n", "w", "\x1b[D"] {
+    player.press(key)
+    player.wait(25)
+    expect player.app == app and player.screen() == screen
+  }
+
+  player.press(each("\r", " "))
+  player.wait(3)
+  expect player.app.crossing.ticks == 3 and not player.shows("Born on the way:")
+  player.press("r")
+  player.wait(3)
+  expect player.app.crossing.ticks == 3 and not player.shows("Born on the way:")
+}
+
+test "the help opens over a river's card, which is still there afterward" {
+  var player = Player.at_grumetis_card()
+  card = player.screen()
+  player.press("prn")
+  expect player.shows("Press Enter to play.")
+  player.press("\r")
+  player.wait(3)
+  expect player.screen() == card
+}
+
+test "the Mara's card names its own newborn, and warns of the water" {
+  var player = Player.at_grumeti()
+  player.cross(grumeti_moves)
+  adults = player.app.crossing.animals.count(beast => beast.kind == :adult and beast.goes_on())
+  calves = player.app.crossing.animals.count(beast => beast.kind == :calf and beast.goes_on())
+  player.press("n")
+  expect player.shows("with {adults} adults and {calves + 2} calves.")
+  expect player.shows("Born on the way: Pendo and Radi The water is fast here.")
+  expect player.shows("Mara 2.25 m/s {adults + calves + 3} waiting")
+  expect player.screen().lines()[23].contains("river 3 of 3")
 }
