@@ -126,6 +126,10 @@ pub fn advise(crossing: Crossing) -> Advice {
 
 // In a migration, this takes the place of the words for `:over`.
 pub fn what_comes_next(journey: Migration, animals: [Animal]) -> Text {
+  if journey.has_ended() {
+    return "Press r to start this herd again, or n for the next herd."
+  }
+
   if journey.ends_with(animals) { return "Press r to try again, or n to end the migration." }
   adults = outcome.tally_of(animals, :adult).landed
   calves = outcome.tally_of(animals, :calf).landed

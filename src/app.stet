@@ -45,6 +45,7 @@ pub fn App.retry(edit self) {
   if @is_arriving { return }
   match @mode {
     :practice(stage) => self = at_stage(stage, @seed)
+    :migration(journey) if journey.has_ended() => self = migrating(Migration.new(@seed))
     :migration(journey) => {
       var next = journey
       next.abandon(@crossing)
@@ -58,11 +59,12 @@ pub fn App.move_on(edit self) {
   match @mode {
     :practice(stage) if stage + 1 < river.route.size => self = at_stage(stage + 1, @seed)
     :practice(_) => self = at_stage(0, @seed +% 1)
+    :migration(journey) if journey.has_ended() => self = migrating(Migration.new(@seed +% 1))
     :migration(journey) => if @crossing.is_over() {
       var next = journey
       next.accept(@crossing.animals)
       self = if next.has_ended() {
-        migrating(Migration.new(@seed +% 1))
+        App { ..self, mode: :migration(next), is_paused: false }
       } else {
         App { ..migrating(next), is_arriving: true }
       }

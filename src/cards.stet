@@ -1,9 +1,9 @@
 // The panels that are laid over the river.
 import extra/term_ui as ui
 import extra/tui { Run, Style }
-import ./animal { Animal, Kind }
-import ./herd
-import ./migration { Migration }
+import ./animal { Animal, Kind, State }
+import ./herd { Tally }
+import ./migration { Leg, Migration }
 import ./outcome
 import ./river { River, Stage }
 import ./scene
@@ -65,6 +65,58 @@ pub fn arrival(journey: Migration) {
     ui.text(what_is_hard(journey.stage))
     ui.separator()
     ui.label("Press Enter or Space to begin.", style: Style { bold: true }, align: :center)
+  })
+}
+
+fn leg_row(title: Str, kind: Str, landed: Str, swept: Str, waiting: Str, note: Str) -> Text {
+  counts = "{landed.pad_start(8)}{swept.pad_start(11)}{waiting.pad_start(6)}"
+  "{title.pad_end(12)}{kind.pad_end(6)}{counts}    {note}"
+}
+
+fn leg_rows(leg: Leg, stream: River) {
+  cow_landed = outcome.tally_of(leg.animals, :old_cow).landed > 0
+  rows: [(Str, Kind, Str); 2] = [
+    (stream.name, :adult, if cow_landed { "Old cow landed" } else { "Old cow washed up" }),
+    ("", :calf, leg.tries.with_noun("try", "tries")),
+  ]
+
+  for (title, kind, note) in rows {
+    Tally { landed, swept, waiting, .. } = outcome.tally_of(leg.animals, kind)
+    ui.label(leg_row(title, kind_title(kind), "{landed}", "{swept}", "{waiting}", note))
+  }
+}
+
+fn names_in(state: State, leg: Leg) -> List<Text> {
+  leg.animals
+    .filter(beast => beast.kind == :calf and beast.state == state)
+    .map(calf => Text(herd.calf_names[calf.number]))
+}
+
+pub fn ending(journey: Migration) {
+  proved require journey.has_ended()
+
+  last = journey.legs[journey.stage]
+  last_name = river.route[journey.stage].name
+  adults = outcome.tally_of(last.animals, :adult).landed
+  calves = outcome.tally_of(last.animals, :calf).landed
+  stars = "★".repeat(journey.stars()) + "☆".repeat(3 - journey.stars())
+  verdict = if journey.legs.size == river.route.size {
+    "{outcome.head_count(adults, calves)} came through."
+  } else {
+    "The migration ended at the {last_name}. No adult reached the ramp."
+  }
+
+  ui.panel("{stars} {verdict}", width: :fixed(card_width), padding: (1, 0), () => {
+    ui.label(leg_row("", "", "landed", "washed up", "left", ""), style: Style { dim: true })
+    for stage, leg in journey.legs { leg_rows(leg, river.route[stage]) }
+
+    ui.separator()
+    roll_call(names_in(:landed, last), "At the {last_name}'s ramp", scene.calf_style)
+    for stage, leg in journey.legs {
+      name = river.route[stage].name
+      roll_call(names_in(:swept, leg), "Washed up at the {name}", scene.swept_style)
+      roll_call(names_in(:waiting, leg), "Left at the {name}", Style { bold: true })
+    }
   })
 }
 

@@ -3,6 +3,7 @@ import random
 import ./animal { Animal }
 import ./crossing { Crossing }
 import ./herd
+import ./outcome
 import ./river { Stage }
 
 // A river that's behind the herd, with the animals as the last try there left them.
@@ -39,6 +40,17 @@ pub fn newborn_at(stage: Stage) -> List<Size> {
 pub fn Migration.ends_with(self, animals: [Animal]) -> Bool {
   @stage == river.route.size - 1
     or not animals.any(beast => beast.kind == :adult and beast.state == :landed)
+}
+
+// Only the calves at the Mara's ramp earn stars.
+pub fn Migration.stars(self) -> Size {
+  mara = @legs.get(river.route.size - 1) else return 0
+  match outcome.tally_of(mara.animals, :calf).landed {
+    0..=5 => 0
+    6..=11 => 1
+    12..=15 => 2
+    else => 3
+  }
 }
 
 pub fn Migration.abandon(edit self, attempt: Crossing) {

@@ -64,6 +64,8 @@ fn draw(app: App) {
     ui.overlay(:center, () => cards.help())
   } else if app.is_arriving and app.mode is :migration(journey) {
     ui.overlay(:center, () => cards.arrival(journey))
+  } else if app.mode is :migration(journey) and journey.has_ended() {
+    ui.overlay(:center, () => cards.ending(journey))
   } else if app.crossing.is_over() {
     ui.overlay(:center, () => cards.result(app.crossing.animals, app.crossing.stream))
   }

@@ -357,3 +357,50 @@ test "the Mara's card names its own newborn, and warns of the water" {
   expect player.shows("Mara 2.25 m/s {adults + calves + 3} waiting")
   expect player.screen().lines()[23].contains("river 3 of 3")
 }
+
+test "a herd that's lost at the Sand River ends the migration, and r or n then starts another" {
+  var player = Player.new(App.new(7))
+  player.cross([])
+  expect player.shows("100 swept") and player.shows("or n to end the migration.")
+  player.press("n")
+  player.wait(3)
+  expect player.shows("☆☆☆ The migration ended at the Sand River.")
+  expect player.shows("Sand River Adults 0 87 0 Old cow washed up Calves 0 12 0 1 try")
+  expect herd.calf_names.filter(name => player.screen().contains(name)) == herd.calf_names[..12]
+  expect not player.screen().contains("Grumeti")
+  expect player.shows("Press r to start this herd again, or n for the next herd.")
+
+  (key, seed) = each(("r", u32(7)), ("n", u32(8)))
+  player.press(key)
+  expect player.app == Player.new(App.new(seed)).app
+  expect player.shows("Sand River 1.65 m/s 100 waiting") and player.shows("herd {seed}")
+}
+
+fn Player.finish_from_grumeti(edit self) {
+  @cross(grumeti_moves)
+  @press("n\r")
+  @cross([("a", 57), (" ", 100), ("w", 15), (" ", 30)])
+  expect @shows("or n to end the migration.")
+  @press("n")
+}
+
+test "abandoned tries change nothing on the last card but their count" {
+  set_time_limit(120s)
+  var steady = Player.at_grumeti()
+  steady.finish_from_grumeti()
+  expect steady.shows("came through.") and steady.screen().count(" 1 try ") == 3
+
+  var fickle = Player.at_grumeti()
+  fickle.cross([])
+  fickle.press("r")
+  fickle.wait(50)
+
+  // No time passes in the try between these two.
+  fickle.press("rr")
+  fickle.finish_from_grumeti()
+  grumeti_row = fickle.screen().lines().find_where(line => line.contains("Grumeti     Adults"))
+  expect fickle.screen()
+    .lines()[(grumeti_row else panic("the Grumeti has no row")) + 1]
+    .contains(" 3 tries ")
+  expect fickle.screen().replace("3 tries", "1 try  ") == steady.screen()
+}
