@@ -124,12 +124,19 @@ fn legend(glyph: Str, style: Style, meaning: Str) {
   ui.styled_text([Run { text: glyph.pad_end(5), style }, Run { text: meaning }])
 }
 
-pub fn help() {
+pub fn help(is_migration: Bool) {
   bold = Style { bold: true }
   ui.panel("The Living Breakwater", width: :fixed(card_width), padding: (1, 0), () => {
     ui.text(
       "Lead the herd to the ramp (^). Calves can't cross open water, but they can cross behind a dense, slanting column of adults."
     )
+    if is_migration {
+      ui.separator()
+      ui.text(
+        "One herd makes the whole migration, over three rivers. Only you and those that reach the ramp go on, and calves are born on the way. After a result, n goes on and r tries again. The stars at the end go by the calves at the Mara's ramp. To practice any river, start the game with --river."
+      )
+    }
+
     ui.separator()
     legend("@", bold, "You. Arrows swing her, space holds her. The bar is her strength.")
     legend("M m", bold, "Adults, bold and timid. Each goes in when it sees enough others go.")

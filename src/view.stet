@@ -61,7 +61,7 @@ fn draw(app: App) {
   advice_line(app)
   keys_line(app)
   if app.is_paused {
-    ui.overlay(:center, () => cards.help())
+    ui.overlay(:center, () => cards.help(is_migration: app.mode is :migration(_)))
   } else if app.is_arriving and app.mode is :migration(journey) {
     ui.overlay(:center, () => cards.arrival(journey))
   } else if app.mode is :migration(journey) and journey.has_ended() {

@@ -404,3 +404,11 @@ test "abandoned tries change nothing on the last card but their count" {
     .contains(" 3 tries ")
   expect fickle.screen().replace("3 tries", "1 try  ") == steady.screen()
 }
+
+test "the help explains the migration, but not in practice" {
+  var player = Player.at_start()
+  expect player.shows("One herd makes the whole migration, over three rivers.")
+  expect player.shows("with --river.") and player.shows("Press Enter to play.")
+  player = Player.at_start(app: App.practice(0, 1))
+  expect player.shows("Press Enter to play.") and not player.screen().contains("migration")
+}
