@@ -48,8 +48,8 @@ pub fn result(animals: [Animal], stream: River) {
 
 table what_is_hard(stage: Stage) -> Str {
   0 => ""  // The Sand River has no card.
-  1 => "Dust makes for short sight here. Keep the herd close, or it won't follow."
-  2 => "The water is fast here. The calves will need all the shelter they can get."
+  1 => "Dust makes for short sight here. Stay close, or they won't follow."
+  2 => "The water is fast here. The calves need a dense column to shelter them."
 }
 
 pub fn arrival(journey: Migration) {
@@ -133,7 +133,7 @@ pub fn help(is_migration: Bool) {
     if is_migration {
       ui.separator()
       ui.text(
-        "One herd makes the whole migration, over three rivers. Only you and those that reach the ramp go on, and calves are born on the way. After a result, n goes on and r tries again. The stars at the end go by the calves at the Mara's ramp. To practice any river, start the game with --river."
+        "One herd makes the whole migration, over three rivers. Only you and those that reach the ramp go on, and calves are born on the way. After a result, n goes on and r tries again. The stars at the end go by the calves at the Mara's ramp. To practice, start the game with --river."
       )
     }
 
