@@ -1,6 +1,7 @@
 // The state of the game. This module knows nothing about the screen.
 import ./crossing { Crossing }
 import ./heading { Arrow }
+import ./herd
 import ./migration { Migration }
 import ./river { Stage }
 
@@ -18,6 +19,9 @@ pub type App {
   // The help is shown for as long as the game is paused.
   pub is_paused: Bool = false,
 }
+  claim if @mode is :migration(journey) {
+    herd.is_same_herd(journey.arrival.animals, @crossing.animals)
+  }
 
 fn at_stage(stage: Stage, seed: u32) -> App {
   App { seed, mode: :practice(stage), crossing: Crossing.new(river.route[stage], seed) }

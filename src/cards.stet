@@ -87,6 +87,8 @@ fn leg_rows(leg: Leg, stream: River) {
 }
 
 fn names_in(state: State, leg: Leg) -> List<Text> {
+  proved require herd.has_names_for(leg.animals)
+
   leg.animals
     .filter(beast => beast.kind == :calf and beast.state == state)
     .map(calf => Text(herd.calf_names[calf.number]))

@@ -52,13 +52,20 @@ pub type Crossing {
 
 pub fn Crossing.new(stream: River, seed: Int) -> Crossing {
   claim result.stream == stream and result.heading == Heading {} and result.ticks == 0
-  claim every beast in result.animals { beast.state == :waiting }
+  claim herd.is_gathered(result.animals)
 
   Crossing { stream, animals: herd.gather(stream, seed) }
 }
 
 // The river, with this herd in place of its own.
 pub fn Crossing.of(stream: River, take animals: List<Animal>) -> Crossing {
+  proved require herd.is_gathered(animals)
+  proved require animals.count(beast => beast.kind == :calf) <= river.max_calves
+  proved require animals.size - 1 - animals.count(beast => beast.kind == :calf) <= river.max_adults
+  claim result.animals == old animals and result.ticks == 0
+  claim result.stream
+    == River { ..stream, adults: result.stream.adults, calves: result.stream.calves }
+
   calves = animals.count(beast => beast.kind == :calf)
   Crossing { stream: River { ..stream, adults: animals.size - 1 - calves, calves }, animals }
 }

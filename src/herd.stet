@@ -18,6 +18,29 @@ pub spec fn has_names_for(animals: [Animal]) -> Bool {
   every beast in animals { beast.kind != :calf or beast.number < calf_names.size }
 }
 
+// The old cow comes first, only she would go alone, and every calf has a name.
+pub spec fn is_herd(animals: [Animal]) -> Bool {
+  1 <= animals.size <= river.max_herd and has_names_for(animals) and every index, beast in animals {
+    (beast.kind == :old_cow) == (index == 0)
+      and if index == 0 { beast.number == 0 } else { 1 <= beast.threshold <= river.max_herd }
+  }
+}
+
+// It's all on the near bank, and nobody has been in.
+pub spec fn is_gathered(animals: [Animal]) -> Bool {
+  is_herd(animals) and every beast in animals {
+    beast.state == :waiting
+      and beast.place.y < 0
+      and beast.washed_up_at is none
+      and beast.plunge == 0
+  }
+}
+
+pub spec fn is_same_herd(animals: [Animal], others: [Animal]) -> Bool {
+  animals.size == others.size
+    and every index, beast in animals { beast.is_same_animal(others[index]) }
+}
+
 fn scatter(kind: Kind, number: Size, threshold: Threshold, edit rng: random.Rng) -> Animal {
   place = Place { x: rng.between(40_000, 78_000), y: rng.between(-9500, -2000) }
   qualms = 2 * threshold + rng.between(1, 10 + 5 * threshold)
@@ -46,12 +69,8 @@ fn new_calf(number: Size, edit rng: random.Rng) -> Animal {
 pub fn gather(stream: River, seed: Int) -> List<Animal> {
   claim result.size == 1 + stream.adults + stream.calves
   claim result.count(beast => beast.kind == :calf) == stream.calves
-  claim every index, beast in result { (beast.kind == :old_cow) == (index == 0) }
-  claim every beast in result { beast.state == :waiting and beast.is_where_it_says(stream) }
-  claim every beast in result { beast.plunge == 0 }
-  claim has_names_for(result)
-
-  claim every index in 1..result.size { result[index].threshold >= 1 }
+  claim is_gathered(result)
+  claim every beast in result { beast.stamina == beast.full_stamina }
 
   var rng = random.new(seed)
   var animals: List<Animal> = [old_cow(Kind.old_cow.stamina)]
@@ -75,15 +94,27 @@ pub fn gather(stream: River, seed: Int) -> List<Animal> {
 // How many adults come before the one at `index`, by threshold and then in herd order.
 fn rank_of(animals: [Animal], index: Size) -> Size {
   proved require index < animals.size
+  claim result < animals.size
 
   threshold = animals[index].threshold
   animals[..index].count(other => other.kind == :adult and other.threshold <= threshold)
     + animals[index + 1..].count(other => other.kind == :adult and other.threshold < threshold)
 }
 
+// What the way to the next river may make of a survivor.
+pub spec fn arrives_as(before: Animal, after: Animal) -> Bool {
+  after.kind == before.kind and after.number == before.number and match before.kind {
+    :old_cow => after.stamina == before.stamina + (100_000 - before.stamina) / 2
+    :adult | :calf => after.stamina == before.full_stamina
+      and after.full_stamina == before.full_stamina
+      and (before.kind == :adult or after.threshold == before.threshold)
+  }
+}
+
 // Returns the survivor at `index`, as it comes to the next river.
 fn rested(survivors: [Animal], index: Size, edit rng: random.Rng) -> Animal {
-  proved require index < survivors.size
+  proved require index < survivors.size <= river.max_herd
+  proved require survivors[index].kind != :calf or 1 <= survivors[index].threshold <= river.max_herd
 
   beast = survivors[index]
   Animal { kind, number, stamina, full_stamina, .. } = beast
@@ -99,6 +130,13 @@ fn rested(survivors: [Animal], index: Size, edit rng: random.Rng) -> Animal {
 // Returns the survivors of one river as they graze along the near bank of the next, in the same
 // order. After them come the calves that were born on the way, with these numbers.
 pub fn regather(survivors: [Animal], newborn: [Size], edit rng: random.Rng) -> List<Animal> {
+  proved require is_herd(survivors) and survivors.size + newborn.size <= river.max_herd
+  proved require every number in newborn { number < calf_names.size }
+  claim is_gathered(result) and result.size == survivors.size + newborn.size
+  claim result.count(beast => beast.kind == :calf)
+    == survivors.count(beast => beast.kind == :calf) + newborn.size
+  claim every index, beast in survivors { arrives_as(beast, result[index]) }
+
   var animals = List<Animal>()
   for index in 0..survivors.size { animals.push(rested(survivors, index, edit rng)) }
 
@@ -159,4 +197,9 @@ pub fn tally(animals: [Animal]) -> Tally {
     landed: animals.count(beast => beast.state == :landed),
     swept: animals.count(beast => beast.state == :swept),
   }
+}
+
+pub proof fn same_calves(animals: [Animal], others: [Animal]) {
+  require is_same_herd(animals, others)
+  claim animals.count(beast => beast.kind == :calf) == others.count(beast => beast.kind == :calf)
 }

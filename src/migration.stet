@@ -15,11 +15,15 @@ pub type Migration {
   pub readonly stage: Stage = 0,
   // That river and the herd, before any time has passed. Every try starts from this.
   pub readonly arrival: Crossing,
-  // The tries at that river so far, apart from the one that's being played.
-  pub readonly abandoned_tries: Size = 0,
+  // The tries at that river so far, with the one that's being played.
+  pub readonly tries: Size = 1,
   // `legs[n]` was at `river.route[n]`.
   pub readonly legs: List<Leg> = [],
 }
+  claim @stage <= @legs.size <= @stage + 1
+  claim every leg in @legs { herd.has_names_for(leg.animals) }
+  claim herd.is_gathered(@arrival.animals) and @arrival.ticks == 0
+  claim @arrival.stream.adults <= 87 and @arrival.stream.calves <= 12 + 2 * @stage
 
 pub fn Migration.new(seed: u32) -> Migration {
   Migration { seed, arrival: Crossing.new(river.sand, seed) }
@@ -54,18 +58,27 @@ pub fn Migration.stars(self) -> Size {
 }
 
 pub fn Migration.abandon(edit self, attempt: Crossing) {
-  if attempt.ticks > 0 { @abandoned_tries += 1 }
+  if attempt.ticks > 0 { @tries += 1 }
 }
 
 // Accepts the try that left the animals like this, and takes the herd to the next river, if any.
 pub fn Migration.accept(edit self, animals: [Animal]) {
-  @legs.push(Leg { animals, tries: @abandoned_tries + 1 })
+  proved require not @has_ended() and herd.is_same_herd(@arrival.animals, animals)
+
+  @legs.push(Leg { animals, tries: @tries })
   if @ends_with(animals) { return }
 
   @stage += 1
-  @abandoned_tries = 0
+  @tries = 1
   var rng = random.stream(@seed, @stage)
   survivors = animals.filter(beast => beast.goes_on())
+  prove animals.count(beast => beast.kind == :calf) == @arrival.stream.calves by {
+    herd.same_calves(@arrival.animals, animals)
+  }
+
+  prove survivors.count(beast => beast.kind == :calf) <= @arrival.stream.calves
+  prove survivors.size - survivors.count(beast => beast.kind == :calf) <= 1 + @arrival.stream.adults
+  prove herd.is_herd(survivors)
   @arrival =
     Crossing.of(river.route[@stage], herd.regather(survivors, newborn_at(@stage), edit rng))
 }

@@ -22,7 +22,7 @@ pub type Speed = Int where 0 <= it <= 1000
 type Sight = Int where 0 <= it <= width
 
 pub const max_calves = 16
-const max_adults = 200
+pub const max_adults = 200
 pub const max_herd = 1 + max_adults + max_calves
 type AdultCount = Int where 0 <= it <= max_adults
 type CalfCount = Int where 0 <= it <= max_calves
