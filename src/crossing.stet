@@ -52,7 +52,7 @@ pub type Crossing {
 
 pub fn Crossing.new(stream: River, seed: Int) -> Crossing {
   claim result.stream == stream and result.heading == Heading {} and result.ticks == 0
-  claim herd.is_gathered(result.animals)
+  claim result.animals == herd.gather(stream, seed) and herd.is_gathered(result.animals)
 
   Crossing { stream, animals: herd.gather(stream, seed) }
 }

@@ -41,6 +41,10 @@ pub spec fn is_same_herd(animals: [Animal], others: [Animal]) -> Bool {
     and every index, beast in animals { beast.is_same_animal(others[index]) }
 }
 
+pub spec fn times_in(animals: [Animal], kind: Kind, number: Int) -> Int {
+  animals.count(beast => beast.kind == kind and beast.number == number)
+}
+
 fn scatter(kind: Kind, number: Size, threshold: Threshold, edit rng: random.Rng) -> Animal {
   place = Place { x: rng.between(40_000, 78_000), y: rng.between(-9500, -2000) }
   qualms = 2 * threshold + rng.between(1, 10 + 5 * threshold)
@@ -71,6 +75,11 @@ pub fn gather(stream: River, seed: Int) -> List<Animal> {
   claim result.count(beast => beast.kind == :calf) == stream.calves
   claim is_gathered(result)
   claim every beast in result { beast.stamina == beast.full_stamina }
+  claim every number: Int {
+    times_in(result, :old_cow, number) == Int(number == 0)
+      and times_in(result, :adult, number) == Int(0 <= number < stream.adults)
+      and times_in(result, :calf, number) == Int(0 <= number < stream.calves)
+  }
 
   var rng = random.new(seed)
   var animals: List<Animal> = [old_cow(Kind.old_cow.stamina)]
@@ -136,6 +145,11 @@ pub fn regather(survivors: [Animal], newborn: [Size], edit rng: random.Rng) -> L
   claim result.count(beast => beast.kind == :calf)
     == survivors.count(beast => beast.kind == :calf) + newborn.size
   claim every index, beast in survivors { arrives_as(beast, result[index]) }
+  claim every kind: Kind, number: Int {
+    times_in(result, kind, number)
+      == times_in(survivors, kind, number)
+        + if kind == :calf { newborn.count(born => born == number) } else { 0 }
+  }
 
   var animals = List<Animal>()
   for index in 0..survivors.size { animals.push(rested(survivors, index, edit rng)) }

@@ -1,6 +1,6 @@
 // One herd's way over all three rivers. A try leaves nothing here but a count, until it's accepted.
 import random
-import ./animal { Animal }
+import ./animal { Animal, Kind }
 import ./crossing { Crossing }
 import ./herd
 import ./outcome
@@ -24,6 +24,44 @@ pub type Migration {
   claim every leg in @legs { herd.has_names_for(leg.animals) }
   claim herd.is_gathered(@arrival.animals) and @arrival.ticks == 0
   claim @arrival.stream.adults <= 87 and @arrival.stream.calves <= 12 + 2 * @stage
+  // Whoever set out or was born is counted exactly once, and nobody else is counted at all.
+  claim every kind: Kind, number: Int {
+    @times_with_herd(kind, number) + @legs.sum(leg => times_dropped(leg.animals, kind, number))
+      == Int(0 <= number < ever_in_herd(kind, @stage))
+  }
+
+spec fn ever_in_herd(kind: Kind, stage: Int) -> Int {
+  match kind {
+    :old_cow => 1
+    :adult => 87
+    :calf => 12 + 2 * stage
+  }
+}
+
+spec fn has_dropped_out(beast: Animal) -> Bool {
+  beast.kind != :old_cow and beast.state is :swept | :waiting
+}
+
+spec fn times_dropped(animals: [Animal], kind: Kind, number: Int) -> Int {
+  animals.count(beast => beast.kind == kind and beast.number == number and has_dropped_out(beast))
+}
+
+spec fn times_through(animals: [Animal], kind: Kind, number: Int) -> Int {
+  animals.count(
+    beast => beast.kind == kind
+      and beast.number == number
+      and (kind == :old_cow or beast.state == :landed)
+  )
+}
+
+// Once it has ended, the herd is the old cow and those at the last ramp.
+spec fn Migration.times_with_herd(self, kind: Kind, number: Int) -> Int {
+  if @legs.size > @stage {
+    times_through(@legs[@stage].animals, kind, number)
+  } else {
+    herd.times_in(@arrival.animals, kind, number)
+  }
+}
 
 pub fn Migration.new(seed: u32) -> Migration {
   Migration { seed, arrival: Crossing.new(river.sand, seed) }
@@ -64,6 +102,14 @@ pub fn Migration.abandon(edit self, attempt: Crossing) {
 // Accepts the try that left the animals like this, and takes the herd to the next river, if any.
 pub fn Migration.accept(edit self, animals: [Animal]) {
   proved require not @has_ended() and herd.is_same_herd(@arrival.animals, animals)
+  proved require every beast in animals { beast.state != :swimming }
+
+  prove every kind: Kind, number: Int {
+    herd.times_in(@arrival.animals, kind, number)
+      == times_through(animals, kind, number) + times_dropped(animals, kind, number)
+  } by {
+    leaves_nobody_out(@arrival.animals, animals, kind, number)
+  }
 
   @legs.push(Leg { animals, tries: @tries })
   if @ends_with(animals) { return }
@@ -79,6 +125,22 @@ pub fn Migration.accept(edit self, animals: [Animal]) {
   prove survivors.count(beast => beast.kind == :calf) <= @arrival.stream.calves
   prove survivors.size - survivors.count(beast => beast.kind == :calf) <= 1 + @arrival.stream.adults
   prove herd.is_herd(survivors)
+  prove every kind: Kind, number: Int {
+    herd.times_in(survivors, kind, number) == times_through(animals, kind, number)
+  }
+
+  prove every number: Int {
+    newborn_at(@stage).count(born => born == number)
+      == Int(10 + 2 * @stage <= number < 12 + 2 * @stage)
+  }
+
   @arrival =
     Crossing.of(river.route[@stage], herd.regather(survivors, newborn_at(@stage), edit rng))
+}
+
+// Each animal that came to a river either got through it or dropped out there.
+proof fn leaves_nobody_out(arrived: [Animal], ended: [Animal], kind: Kind, number: Int) {
+  require herd.is_same_herd(arrived, ended) and every beast in ended { beast.state != :swimming }
+  claim herd.times_in(arrived, kind, number)
+    == times_through(ended, kind, number) + times_dropped(ended, kind, number)
 }
