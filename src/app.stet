@@ -2,7 +2,7 @@
 import ./crossing { Crossing }
 import ./heading { Arrow }
 import ./herd
-import ./migration { Migration }
+import ./migration { Leg, Migration }
 import ./river { Stage }
 
 // In practice, each river has a fresh herd.
@@ -20,7 +20,7 @@ pub type App {
   pub is_paused: Bool = false,
 }
   claim if @mode is :migration(journey) {
-    herd.is_same_herd(journey.arrival.animals, @crossing.animals)
+    herd.is_same_herd(journey.arrival.animals, @crossing.animals) and journey.seed == @seed
   }
 
 fn at_stage(stage: Stage, seed: u32) -> App {
@@ -39,13 +39,34 @@ pub fn App.practice(stage: Stage, seed: u32) -> App {
 
 pub fn App.begin(edit self) { @is_arriving = false }
 
-pub fn App.steer(edit self, arrow: Arrow) { @crossing.steer(arrow) }
+pub fn App.steer(edit self, arrow: Arrow) {
+  claim @mode == old @mode
 
-pub fn App.hold(edit self) { @crossing.hold() }
+  @crossing.steer(arrow)
+}
 
-pub fn App.tick(edit self) { @crossing.tick() }
+pub fn App.hold(edit self) {
+  claim @mode == old @mode
+
+  @crossing.hold()
+}
+
+pub fn App.tick(edit self) {
+  claim @mode == old @mode
+
+  @crossing.tick()
+}
 
 pub fn App.retry(edit self) {
+  // An abandoned try changes nothing but the count of tries.
+  claim if old @mode is :migration(before) and not before.has_ended() and not old @is_arriving {
+    @mode is :migration(after)
+      and after.is_same_but_for_tries(before)
+      and after.tries == before.tries + Int(old @crossing.ticks > 0)
+      and @crossing == before.arrival
+      and not @is_arriving
+  }
+
   if @is_arriving { return }
   match @mode {
     :practice(stage) => self = at_stage(stage, @seed)
@@ -60,6 +81,18 @@ pub fn App.retry(edit self) {
 
 // After the last river, the first comes again with a new herd.
 pub fn App.move_on(edit self) {
+  // A migration only moves on from a result, and then keeps that result.
+  claim if old @mode is :migration(before) and not before.has_ended() {
+    if (old @crossing).is_settled() {
+      @mode is :migration(after)
+        and after.legs
+          == before.legs + [Leg { animals: old @crossing.animals, tries: before.tries }]
+        and (after.has_ended() or @crossing == after.arrival)
+    } else {
+      self == old self
+    }
+  }
+
   match @mode {
     :practice(stage) if stage + 1 < river.route.size => self = at_stage(stage + 1, @seed)
     :practice(_) => self = at_stage(0, @seed +% 1)

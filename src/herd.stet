@@ -145,6 +145,11 @@ pub fn regather(survivors: [Animal], newborn: [Size], edit rng: random.Rng) -> L
   claim result.count(beast => beast.kind == :calf)
     == survivors.count(beast => beast.kind == :calf) + newborn.size
   claim every index, beast in survivors { arrives_as(beast, result[index]) }
+  claim every index, number in newborn {
+    calf = result[survivors.size + index]
+    calf.kind == :calf and calf.number == number and calf.stamina == calf.full_stamina
+  }
+
   claim every kind: Kind, number: Int {
     times_in(result, kind, number)
       == times_in(survivors, kind, number)

@@ -4,7 +4,7 @@ import ./animal { Animal, Kind }
 import ./crossing { Crossing }
 import ./herd
 import ./outcome
-import ./river { Stage }
+import ./river { River, Stage }
 
 // A river that's behind the herd, with the animals as the last try there left them.
 pub data Leg { animals: List<Animal>, tries: Size }
@@ -64,6 +64,9 @@ spec fn Migration.times_with_herd(self, kind: Kind, number: Int) -> Int {
 }
 
 pub fn Migration.new(seed: u32) -> Migration {
+  claim result.seed == seed and result.legs.is_empty() and result.stage == 0 and result.tries == 1
+  claim result.arrival == Crossing.new(river.sand, seed)
+
   Migration { seed, arrival: Crossing.new(river.sand, seed) }
 }
 
@@ -86,6 +89,13 @@ pub fn Migration.ends_with(self, animals: [Animal]) -> Bool {
 
 // Only the calves at the Mara's ramp earn stars.
 pub fn Migration.stars(self) -> Size {
+  claim if @legs.size < 3 {
+    result == 0
+  } else {
+    saved = @legs[2].animals.count(beast => beast.kind == :calf and beast.state == :landed)
+    result == Int(saved >= 6) + Int(saved >= 12) + Int(saved >= 16)
+  }
+
   mara = @legs.get(river.route.size - 1) else return 0
   match outcome.tally_of(mara.animals, :calf).landed {
     0..=5 => 0
@@ -95,7 +105,16 @@ pub fn Migration.stars(self) -> Size {
   }
 }
 
+pub spec fn Migration.is_same_but_for_tries(self, other: Migration) -> Bool {
+  @seed == other.seed
+    and @stage == other.stage
+    and @arrival == other.arrival
+    and @legs == other.legs
+}
+
 pub fn Migration.abandon(edit self, attempt: Crossing) {
+  claim @is_same_but_for_tries(old self) and @tries == old @tries + Int(attempt.ticks > 0)
+
   if attempt.ticks > 0 { @tries += 1 }
 }
 
@@ -103,6 +122,30 @@ pub fn Migration.abandon(edit self, attempt: Crossing) {
 pub fn Migration.accept(edit self, animals: [Animal]) {
   proved require not @has_ended() and herd.is_same_herd(@arrival.animals, animals)
   proved require every beast in animals { beast.state != :swimming }
+  claim @seed == old @seed and @legs == old @legs + [Leg { animals, tries: old @tries }]
+  claim @has_ended()
+    == (old @stage == 2
+      or every beast in animals { beast.kind != :adult or beast.state != :landed })
+  claim if @has_ended() {
+    @stage == old @stage
+  } else {
+    @stage == old @stage + 1
+      and @tries == 1
+      and @arrival.stream == River {
+        ..river.route[@stage],
+        adults: @arrival.stream.adults,
+        calves: @arrival.stream.calves,
+      }
+  }
+
+  // Nobody but the old cow and the newborn comes to the next river without reaching this ramp.
+  claim if not @has_ended() {
+    every beast in @arrival.animals {
+      (beast.kind == :calf and beast.number >= 10 + 2 * @stage) or any was in animals {
+        (was.kind == :old_cow or was.state == :landed) and herd.arrives_as(was, beast)
+      }
+    }
+  }
 
   prove every kind: Kind, number: Int {
     herd.times_in(@arrival.animals, kind, number)
