@@ -2,7 +2,8 @@
 
 A game for the terminal. You steer one old wildebeest cow, and the herd follows her into the river.
 Swimmers slow the water just downstream of them, so a dense, slanting column lets the calves cross
-in the slack. A gap sweeps them away. There are three rivers, and each takes about a minute.
+in the slack. A gap sweeps them away. You take one herd over three rivers, and each takes
+about a minute.
 
     ########################################^^^^^^^^^^^^       ^    the exit ramp
                 ~~~~      ~~  ~~       @...                    @    you
@@ -17,17 +18,19 @@ in the slack. A gap sweeps them away. There are three rivers, and each takes abo
 ## Running it
 It needs a UTF-8 terminal of at least 80 by 24. It's best in color, but respects NO_COLOR.
 
-    stet release        # builds out/main
-    out/main            # a random herd
-    out/main --seed 7   # the same herd every time
+    stet release            # builds out/main
+    out/main                # a migration, with a random herd
+    out/main --seed 7       # the same herd every time
+    out/main --river mara   # practice, from sand, grumeti or mara
 
 | Key | What it does |
 |-|-|
 | Arrows, or w a s d | Swing the cow toward that direction, an eighth of a turn at a time, or about-turn her if it's right behind her. She keeps going |
 | Space | Hold her place, on land or in the water |
 | p or ? | Pause, and show the help |
-| r | Try this crossing again |
-| n | Go on to the next river |
+| Enter or Space | Close the help, or a river's opening card |
+| r | Try this crossing again, with the herd as it arrived. On the last card, start this herd again |
+| n | After the result, go on. On the last card, start the next herd. In practice, skip this river |
 | q | Quit |
 
 Walk well upstream of the ramp, let the herd bunch, and plunge. Wait in the shallows for the
@@ -36,6 +39,17 @@ under the river says what to do next.
 
 You can swim back and plunge again, which starts a new line. Those already in the water keep the one
 that they had, unless you take them over by swimming within their sight, level with them or ahead.
+
+## The migration
+The herd crosses the Sand River, the Grumeti and the Mara. Only the old cow and those that reached
+the ramp go on. On the way to each new river two calves are born, other adults step up in place of
+the bold that were lost, and everyone rests, though the old cow gets back only half of what she lacks.
+
+It ends after the Mara, or sooner if no adult reaches a ramp. The last card shows each river's fates
+and tries, and what became of each calf. You get three stars for all 16 calves at the Mara's ramp,
+two for 12 and one for 6.
+
+In practice, each river has its own fresh herd, and nothing carries over.
 
 ## What's proved
 Each of these holds for any herd, river and steering, and says where its proof stops.
@@ -82,18 +96,34 @@ Each of these holds for any herd, river and steering, and says where its proof s
   told just to lead only if nobody with strength left hesitates. On the bank while others swim,
   she's told that it's up to the herd if each is in the last 4m or keeps a line that goes that far, and
   otherwise to plunge. When the herd is bunched, and that the advice pays, are only tested.
-- **No panics.** No index, sum or range in the game's own code can fail. The one exception is the
-  count of ticks, which is checked as the game runs. The terminal libraries aren't covered.
+- **One herd.** In a migration, every animal that set out or was born is counted exactly once: with
+  the herd, or dropped out at one river. Only the old cow, the newborn and those that reached the ramp
+  come to the next river. Each calf keeps its name and threshold. Each adult and calf that goes on has
+  the strength that it set out or was born with, and the old cow gets back half of what she lacks,
+  rounded down. The adults' new thresholds, how long each animal watches, where it stands and how the
+  newborn are drawn are only tested.
+- **Going on.** A migration starts with the Sand River's own herd, and the later rivers have their own
+  currents, ramps and sight. Going on does nothing until the crossing is over, and then records its
+  fates as they are. It ends just after the Mara, or where no adult landed, and nobody is born then.
+  The number of stars follows the calves at the Mara's ramp. The cards, the line that says what `n`
+  will do, and starting again from the last card are only tested.
+- **Trying again.** In a migration, a retry brings back the river and the herd exactly as they were
+  on arrival. All that's left of the abandoned try is one more in the count, if any time passed in it.
+- **No panics.** No index, sum or range in the game's own code can fail. The exceptions are the counts
+  of ticks and tries, which are checked as the game runs. The terminal libraries aren't covered.
 
 ## What's only tested
 - That the animals do follow, and that shelter spares the calves. Over three herds taken together,
   a scripted leader saves at least 80% of them on each river, though one herd may fare worse. On the
   hardest, it loses far more if it goes straight across, goes before the herd has bunched, dashes
   ahead or hesitates.
+- That the same leader, with no retries, brings at least 32 of those three herds' 48 calves through
+  the whole migration.
 - That a crossing ends within 150 seconds of sending the cow over, after random steering.
 - How the herd gathers, keeps to its lines and hesitates behind a gap.
 - That a second plunge leaves a safe column to cross, and saves calves after a false start. Each
   animal's fate in three crossings with one plunge is compared with a recording.
 - The screen. The water, the animals, the lines, who hesitates and the ramp are read back cell by cell,
-  and the result card word for word, for generated mixes of fates.
-- The keys, pausing, the status line and `--seed`.
+  and the result card and the migration's last card word for word, for generated mixes of fates. The
+  tallest last cards fit 80 by 24.
+- The keys, pausing, the rivers' opening cards, the status line, `--seed`, `--river` and practice.

@@ -79,7 +79,8 @@ pub fn App.retry(edit self) {
   }
 }
 
-// After the last river, the first comes again with a new herd.
+// After the last river in practice, or a migration's last card, a new herd comes to the first
+// river.
 pub fn App.move_on(edit self) {
   // A migration only moves on from a result, and then keeps that result.
   claim if old @mode is :migration(before) and not before.has_ended() {
