@@ -1,5 +1,12 @@
 # Notes
 
+## Open question
+What should `f` do when watching would never bring a result? That's so when the old cow is on the
+near bank and isn't headed for the water, or is swimming back and would get there. Sending her in
+would break rule 2, and showing a result while she could still plunge would break rule 4. So for now
+`f` does nothing then, and no time passes. It could instead skip until the river is empty, but that
+would cost me the chance to plunge again for those still swimming.
+
 ## Rules that must always hold
 1. The waiting, swimming, landed and swept away always add up to the whole herd.
 2. An animal enters the water only when enough of the neighbors that it can see have gone to meet
@@ -20,6 +27,9 @@
 11. A try that I abandon changes nothing but the count of tries.
 12. Rules 1 to 9 hold in every crossing. For the same herd number and keys, the migration's first
     river gives every animal the same fate as practice at the Sand River does.
+13. Skipping gives every animal the same fate as watching would have, and the rest of the migration
+    goes the same way.
+14. `f` never takes me past a result, or on to another river.
 
 ## Other rules
 - An animal sees everything within a fixed distance, which is shorter at the Grumeti. Bodies don't
@@ -54,6 +64,18 @@
 - The rating counts calves at the ramp: three stars for all, two for three quarters, one for a third.
 - Nothing is saved.
 - The game pauses while the window is smaller than 80 by 24.
+
+### Skipping
+- `f` plays the crossing out as if I'd pressed nothing more, and shows the result within a second, in
+  practice too. The old cow needn't be out: she carries on as she's headed, or goes on holding her place.
+- It stops at the very moment that the result comes up. The game then runs on behind the card, as it
+  does after watching.
+- The time that's skipped counts as time passed in that try.
+- `f` does nothing while the game is paused, while any card is showing, or if the old cow would be
+  left standing on the near bank.
+- Once she has landed or washed up, and others still swim, the line under the river reads "It's up to
+  the herd now. Press f to skip to the result." While she's on the bank it doesn't mention `f`.
+- Both forms of the help mention `f`, and fit 80 by 24.
 
 ### The migration
 - The same herd number and keys give the same migration. How long I look at a card makes no difference.
