@@ -4,6 +4,7 @@ import ./heading { Arrow }
 import ./herd
 import ./migration { Leg, Migration }
 import ./river { Stage }
+import ./skip
 
 // In practice, each river has a fresh herd.
 pub type Mode = migration(Migration) | practice(Stage)
@@ -55,6 +56,11 @@ pub fn App.tick(edit self) {
   claim @mode == old @mode
 
   @crossing.tick()
+}
+
+pub fn App.skip(edit self) {
+  if @is_paused or @is_arriving { return }
+  if skip.to_result(@crossing) is some(ended) { @crossing = ended }
 }
 
 pub fn App.retry(edit self) {

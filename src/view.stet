@@ -37,6 +37,7 @@ pub fn show(edit app: App) {
     ui.column(padding: margins, () => draw(app))
     if ui.is_pressed(:char('r')) { app.retry() }
     if ui.is_pressed(:char('n')) { app.move_on() }
+    if ui.is_pressed(:char('f')) { app.skip() }
     if not app.is_paused {
       if not app.is_arriving {
         play(edit app)

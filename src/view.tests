@@ -212,13 +212,17 @@ test "the status line shows the river rising and the old cow tiring, at ten tick
   expect player.screen().lines()[0].ends_with("███████░")
 }
 
-// Presses each key and waits for that many ticks. Then presses Up, and waits for the result.
-fn Player.cross(edit self, moves: [(Str, Int)]) {
+// Presses each key and waits for that many ticks.
+fn Player.play(edit self, moves: [(Str, Int)]) {
   for (key, ticks) in moves {
     @press(key)
     @wait(ticks)
   }
+}
 
+// Plays the moves, presses Up, and waits for the result.
+fn Player.cross(edit self, moves: [(Str, Int)]) {
+  @play(moves)
   @press("w")
   while not @app.crossing.is_over() { @wait(1) }
 }
@@ -248,6 +252,7 @@ test "practice at the Mara has a fresh herd, and n brings the next to the Sand R
 // With these, herd 7 loses an adult, Bahati and Lulu at the Sand River.
 const sand_moves = [("a", 55), (" ", 100), ("w", 15), (" ", 70)]
 const grumeti_moves = [("a", 74), (" ", 100), ("w", 15), (" ", 30)]
+const mara_moves = [("a", 57), (" ", 100), ("w", 15), (" ", 30)]
 
 test "in a migration n does nothing until the result, and then takes on those that landed" {
   var player = Player.at_start(app: App.new(7))
@@ -379,7 +384,7 @@ test "a herd that's lost at the Sand River ends the migration, and r or n then s
 fn Player.finish_from_grumeti(edit self) {
   @cross(grumeti_moves)
   @press("n\r")
-  @cross([("a", 57), (" ", 100), ("w", 15), (" ", 30)])
+  @cross(mara_moves)
   expect @shows("or n to end the migration.")
   @press("n")
 }
@@ -411,4 +416,129 @@ test "the help explains the migration, but not in practice" {
   expect player.shows("with --river.") and player.shows("Press Enter to play.")
   player = Player.at_start(app: App.practice(0, 1))
   expect player.shows("Press Enter to play.") and not player.screen().contains("migration")
+}
+
+// Whether the result gives these calves, and no others, as washed up.
+fn Player.shows_washed_up(edit self, names: Str) -> Bool {
+  (_, some(rest)) = @screen().cut_text("Washed up:") else return false
+  rest.words().filter(word => herd.calf_names.has(word)).join(" ") == names
+}
+
+// Presses these keys together with f, and checks that all is then as it is for a player who leaves
+// out the f and watches until the result comes up. Returns that player.
+fn Player.skip_with(edit self, keys: Str) -> Player {
+  var watcher = Player { app: @app, session: ui.Session.new((80, 24)) }
+  _ = watcher.screen()
+  watcher.press(keys)
+  while not watcher.shows("reached the ramp") { watcher.wait(1) }
+
+  @press("{keys}f")
+  expect @app == watcher.app and @screen() == watcher.screen()
+  watcher
+}
+
+test "in practice, f skips the wait after the old cow has landed" {
+  var player = Player.new(App.practice(2, 7))
+  player.play(mara_moves.list() + [("w", 150)])
+  expect player.app.crossing.cow().state == :swimming
+  player.wait(1)
+  expect player.app.crossing.ticks == 353 and player.shows("1 waiting 95 swimming")
+  expect player.app.crossing.cow().state == :landed
+
+  _ = player.skip_with("")
+  expect player.shows("Old cow 1 0 0 Adults 82 1 0 Calves 13 3 0")
+  expect player.shows_washed_up("Kito Pendo Radi") and player.shows("Mara 2.54 m/s")
+}
+
+test "f carries her on as she's headed, and the next river is as it is after watching" {
+  var player = Player.new(App.new(7))
+  player.play(sand_moves)
+  expect player.shows("71 waiting 29 swimming")
+  var watcher = player.skip_with("w")
+  expect player.shows("Old cow 1 0 0 Adults 86 1 0 Calves 10 2 0")
+  expect player.shows_washed_up("Bahati Lulu") and player.shows("Sand River 2.00 m/s")
+  expect player.shows("n to go on with 86 adults and 10 calves.")
+
+  player.press("n")
+  watcher.press("n")
+  expect player.shows("Grumeti 1.95 m/s 99 waiting") and player.app == watcher.app
+}
+
+test "f has her hold her place in midstream until she's spent" {
+  var player = Player.new(App.new(7))
+  player.play([("a", 55), (" ", 100), ("w", 15), (" ", 30), ("w", 50)])
+  _ = player.skip_with(" ")
+  expect ["Old cow 0 1 0", "Adults 87 0 0", "Calves 9 3 0"].all(row => player.shows(row))
+  expect player.shows_washed_up("Hodari Jua Lulu") and player.shows("Sand River 2.07 m/s")
+  player.press("n")
+  expect player.shows("Grumeti 1.95 m/s") and player.app.crossing.cow().stamina == 50_000
+}
+
+test "a try that's all skipped is counted, and f changes nothing on the last card" {
+  var player = Player.new(App.new(7))
+  for key in ["r", "n"] {
+    expect player.app.crossing.ticks == 0
+    _ = player.skip_with("w")
+    expect player.shows("Sand River 1.88 m/s 0 waiting 0 swimming 0 landed 100 swept")
+    player.press(key)
+  }
+
+  expect player.shows("Sand River Adults 0 87 0 Old cow washed up Calves 0 12 0 2 tries")
+  expect player.ignores_f()
+}
+
+fn Player.ignores_f(edit self) -> Bool {
+  app = @app
+  screen = @screen()
+  @press("f")
+  @app == app and @screen() == screen
+}
+
+test "f does nothing while the help is open, and isn't saved for later" {
+  var player = Player.new(App.new(7))
+  player.play(sand_moves)
+  player.press("wpf")
+  expect player.shows("Press Enter to play.") and player.ignores_f()
+  player.press("\r")
+  expect player.shows("71 waiting 29 swimming") and not player.shows("Press Enter to play.")
+}
+
+test "f does nothing while the window is too small" {
+  var player = Player.new()
+  player.press("w")
+  player.session.resize((79, 24))
+  expect player.ignores_f()
+}
+
+test "f changes nothing on the result, or on the Grumeti's opening card" {
+  var player = Player.new(App.new(7))
+  player.play(sand_moves)
+  player.press("wf")
+  expect player.shows("reached the ramp") and player.ignores_f()
+  player.press("n")
+  expect player.shows("Born on the way:") and player.ignores_f()
+}
+
+test "f does nothing if she'd be left on the near bank, and the game goes on" {
+  var player = Player.new(App.new(7))
+  player.play(sand_moves[..each(0, 1, 4)])
+  if player.app.crossing.cow().state == :swimming { player.press("s") }
+  expect player.ignores_f()
+  ticks = player.app.crossing.ticks
+  player.wait(1)
+  expect player.app.crossing.ticks == ticks + 1
+}
+
+test "a migration that's skipped at every river ends as one that's watched" {
+  set_time_limit(120s)
+  var watcher = Player.at_grumeti()
+  watcher.finish_from_grumeti()
+
+  var player = Player.new(App.new(7))
+  for moves in [sand_moves, grumeti_moves, mara_moves] {
+    player.play(moves)
+    player.press("wfn\r")
+  }
+
+  expect player.shows("came through.") and player.app == watcher.app
 }
