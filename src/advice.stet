@@ -19,6 +19,7 @@ pub table Advice | words: Str                                     | is_urgent: B
   cross_alone    | "Nobody is left who would follow you. Cross over (↑) to finish." | false
   spent          | "The old cow is spent, and the river has her." | true
   watch          | "It's up to the herd now."                     | false
+  watch_or_skip  | "It's up to the herd now. Press f to skip to the result." | false
   over           | "Press r to try this crossing again, or n for the next river." | false
 }
 
@@ -106,7 +107,8 @@ spec fn is_true_of(advice: Advice, crossing: Crossing) -> Bool {
     :rejoin => cow.state == :waiting and has_column and has_short_line
     :cross_alone => (cow.state == :waiting or is_leading) and not has_volunteer and not has_column
     :spent => cow.state == :swimming and cow.stamina == 0
-    :watch => has_column and (cow.is_out() or (cow.state == :waiting and not has_short_line))
+    :watch => cow.state == :waiting and has_column and not has_short_line
+    :watch_or_skip => cow.state is :landed | :swept and has_column
     :over => crossing.is_settled()
   }
 }
@@ -116,7 +118,7 @@ pub fn advise(crossing: Crossing) -> Advice {
 
   cow = crossing.cow()
   if cow.is_out() {
-    return if crossing.is_over() { :over } else { :watch }
+    return if crossing.is_over() { :over } else { :watch_or_skip }
   }
 
   if cow.state is :swimming and cow.is_spent() { return :spent }

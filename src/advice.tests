@@ -65,11 +65,11 @@ test "a leader who swims out alone is told to go back, and then that she's spent
   expect next_advice(edit crossing) == :spent
 }
 
-test "once she's out, the player is told to watch until the last swimmer is out too" {
+test "once she's out, the player is told to watch or skip until the last swimmer is out too" {
   var crossing = coached_into_water()
   while not crossing.cow().is_out() { crossing.tick() }
 
-  expect advise(crossing) == :watch and crossing.tally().swimming > 0
+  expect advise(crossing) == :watch_or_skip and crossing.tally().swimming > 0
   expect next_advice(edit crossing) == :over and crossing.tally().swimming == 0
 }
 

@@ -146,6 +146,7 @@ pub fn help(is_migration: Bool) {
     legend("...", Style { color: :cyan }, "Slack water, just downstream of the swimmers.")
     legend("?", bold, "A swimmer with nobody to follow. It hesitates, and drifts.")
     ui.separator()
+    ui.text("Once she's on her way over, you can press f to skip to the result.")
     ui.label("Press Enter to play.", style: bold, align: :center)
   })
 }

@@ -440,10 +440,11 @@ fn Player.skip_with(edit self, keys: Str) -> Player {
 test "in practice, f skips the wait after the old cow has landed" {
   var player = Player.new(App.practice(2, 7))
   player.play(mara_moves.list() + [("w", 150)])
-  expect player.app.crossing.cow().state == :swimming
+  expect player.app.crossing.cow().state == :swimming and not player.shows("Press f")
   player.wait(1)
   expect player.app.crossing.ticks == 353 and player.shows("1 waiting 95 swimming")
   expect player.app.crossing.cow().state == :landed
+  expect player.screen().lines()[22] == "It's up to the herd now. Press f to skip to the result."
 
   _ = player.skip_with("")
   expect player.shows("Old cow 1 0 0 Adults 82 1 0 Calves 13 3 0")
@@ -541,4 +542,23 @@ test "a migration that's skipped at every river ends as one that's watched" {
   }
 
   expect player.shows("came through.") and player.app == watcher.app
+}
+
+test "the line under the river offers f after she has washed up, too" {
+  var player = Player.new(App.new(7))
+  player.press("w")
+  while player.app.crossing.cow().state != :swept {
+    expect not player.shows("Press f")
+    player.wait(1)
+  }
+
+  expect player.shows("It's up to the herd now. Press f to skip to the result.")
+}
+
+test "both forms of the help mention f, and fit between the status line and the advice" {
+  var player = Player.at_start(app: each(App.new(1), App.practice(0, 1)))
+  expect player.shows("press f to skip to the result.") and player.shows("Press Enter to play.")
+  over_river = player.screen().lines()[1..22].join("\n")
+  expect over_river.contains("╭ The Living Breakwater") and over_river.contains("╯")
+  expect not over_river.contains("…")
 }
