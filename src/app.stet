@@ -23,12 +23,16 @@ pub type App {
   claim if @mode is :migration(journey) {
     herd.is_same_herd(journey.arrival.animals, @crossing.animals) and journey.seed == @seed
   }
+  // The last card is only ever over a crossing that has ended.
+  claim if @mode is :migration(journey) and journey.has_ended() { @crossing.is_settled() }
 
 fn at_stage(stage: Stage, seed: u32) -> App {
   App { seed, mode: :practice(stage), crossing: Crossing.new(river.route[stage], seed) }
 }
 
 fn migrating(take journey: Migration) -> App {
+  proved require not journey.has_ended()
+
   App { seed: journey.seed, crossing: journey.arrival, mode: :migration(journey) }
 }
 
@@ -58,7 +62,23 @@ pub fn App.tick(edit self) {
   @crossing.tick()
 }
 
+// The help, a river's opening card, the result or the last card.
+spec fn App.shows_card(self) -> Bool {
+  @is_paused
+    or @is_arriving
+    or @crossing.is_settled()
+    or (@mode is :migration(journey) and journey.has_ended())
+}
+
 pub fn App.skip(edit self) {
+  // It's the same try at the same river, and the migration is as it was.
+  claim self == App { ..old self, crossing: @crossing }
+  claim if (old self).shows_card() or skip.never_ends(old @crossing) {
+    self == old self
+  } else {
+    skip.is_result_of(@crossing, old @crossing)
+  }
+
   if @is_paused or @is_arriving { return }
   if skip.to_result(@crossing) is some(ended) { @crossing = ended }
 }
