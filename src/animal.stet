@@ -62,6 +62,9 @@ pub spec fn Animal.is_same_animal(self, other: Animal) -> Bool {
     and @full_stamina == other.full_stamina
 }
 
+// It needs nobody to follow, and goes without a pause.
+pub spec fn Animal.is_fearless(self) -> Bool { @threshold == 0 and @qualms == 0 }
+
 pub fn Animal.is_spent(self) -> Bool { @stamina == 0 }
 
 pub fn Animal.is_bold(self) -> Bool { @kind != :calf and @threshold <= 2 }

@@ -26,6 +26,7 @@ pub type Crossing {
   claim herd.has_names_for(@animals)
   // Only the old cow would go with nobody to follow.
   claim every index in 1..@animals.size { @animals[index].threshold >= 1 }
+  claim @animals[0].is_fearless()
   // Whoever has gone in has the line of a real plunge. So while there's only one, they all keep it.
   claim every beast in @animals {
     beast.plunge <= @older_trails.size and (beast.state == :waiting or beast.plunge >= 1)
@@ -274,6 +275,10 @@ fn Crossing.next_for(self, index: Size) -> Animal {
     result.state == :waiting
   }
 
+  claim if index == 0 and ending.cows_way_to_go(@animals[0], @heading) > 0 {
+    ending.cows_way_to_go(result, @heading) < ending.cows_way_to_go(@animals[0], @heading)
+  }
+
   beast = @animals[index]
   current = @current_at(beast.place)
   dares = herd.dares(beast, @animals, @stream)
@@ -338,6 +343,12 @@ pub fn Crossing.tick(edit self) {
 
   claim if (old @animals)[0].state == :waiting and @heading.across <= 0 {
     @animals[0].state == :waiting
+  }
+
+  // Left to herself, she comes out in the end, or is left standing on the near bank.
+  claim if ending.cows_way_to_go((old @animals)[0], @heading) > 0 {
+    ending.cows_way_to_go(@animals[0], @heading)
+      < ending.cows_way_to_go((old @animals)[0], @heading)
   }
 
   // Once she's out of the river for good, each tick brings the end nearer.

@@ -4,7 +4,19 @@
 // spent swimmers could shove each other to and fro forever. But nobody can shove the one that's
 // farthest downstream back up, so the river takes that one to the bend.
 import ./animal { Animal }
+import ./heading { Heading }
 import ./river
+
+// How much the old cow has left to do, if no key is pressed. She walks to the water, swims until
+// she's spent, and then drifts. It's 0 once she's out, or on the bank and not headed for the water.
+pub spec fn cows_way_to_go(cow: Animal, heading: Heading) -> Int {
+  match cow.state {
+    :waiting if heading.across > 0 => river.length + 1_000_000 - cow.place.y
+    :swimming if cow.stamina > 0 => river.length + cow.stamina
+    :swimming => river.length - cow.place.x
+    :waiting | :landed | :swept => 0
+  }
+}
 
 // How much the herd has left to do. It's never negative, so it can't shrink forever.
 pub spec fn way_to_go(animals: [Animal]) -> Int {

@@ -28,7 +28,7 @@ pub spec fn is_herd(animals: [Animal]) -> Bool {
 
 // It's all on the near bank, and nobody has been in.
 pub spec fn is_gathered(animals: [Animal]) -> Bool {
-  is_herd(animals) and every beast in animals {
+  is_herd(animals) and animals[0].is_fearless() and every beast in animals {
     beast.state == :waiting
       and beast.place.y < 0
       and beast.washed_up_at is none

@@ -1,5 +1,6 @@
 // Plays a crossing out at once. It's outside the crossing's own module, so all it can do is tick.
 import ./crossing { Crossing }
+import ./ending
 import ./herd
 
 // She's on the near bank and isn't headed for the water, so only a key could end the crossing.
@@ -41,9 +42,14 @@ pub spec fn never_ends(start: Crossing) -> Bool {
 pub fn to_result(start: Crossing) -> Crossing? {
   claim if result is some(ended) { is_result_of(ended, start) } else { never_ends(start) }
   claim if result is some(ended) { herd.is_same_herd(start.animals, ended.animals) }
+  claim terminates
 
   var crossing = start
   while not crossing.is_over() {
+    decreases (
+      ending.cows_way_to_go(crossing.cow(), crossing.heading),
+      ending.way_to_go(crossing.animals),
+    )
     invariant crossing.ticks >= start.ticks
     invariant watched(start, crossing.ticks - start.ticks) == crossing
     invariant every earlier in 0..crossing.ticks - start.ticks { not shows_result(start, earlier) }
