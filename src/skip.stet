@@ -50,7 +50,6 @@ pub fn to_result(start: Crossing) -> Crossing? {
       ending.cows_way_to_go(crossing.cow(), crossing.heading),
       ending.way_to_go(crossing.animals),
     )
-    invariant crossing.ticks >= start.ticks
     invariant watched(start, crossing.ticks - start.ticks) == crossing
     invariant every earlier in 0..crossing.ticks - start.ticks { not shows_result(start, earlier) }
 
