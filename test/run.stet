@@ -31,6 +31,12 @@ fn main() {
   wait_for(terminal, edit screen, "Press Enter to play.")
   terminal.add("\r\x1b[A".bytes)
   wait_for(terminal, edit screen, "99 waiting  1 swimming")
+
+  // Holding her place in the shallows makes for a long skip, of about a minute and a half.
+  pressed_at = Clock.monotonic()
+  terminal.add(" f".bytes)
+  wait_for(terminal, edit screen, "reached the ramp")
+  if Clock.monotonic() - pressed_at > 1s { panic("f took over a second") }
   terminal.add("q".bytes)
 
   // Read to the end, since it can't end while the terminal's buffer is full.
