@@ -26,6 +26,7 @@ pub type Crossing {
   claim herd.has_names_for(@animals)
   // Only the old cow would go with nobody to follow.
   claim every index in 1..@animals.size { @animals[index].threshold >= 1 }
+  // Nothing holds her back once she's steered in.
   claim @animals[0].is_fearless()
   // Whoever has gone in has the line of a real plunge. So while there's only one, they all keep it.
   claim every beast in @animals {

@@ -10,8 +10,9 @@ import ./river
 // How much the old cow has left to do, if no key is pressed. She walks to the water, swims until
 // she's spent, and then drifts. It's 0 once she's out, or on the bank and not headed for the water.
 pub spec fn cows_way_to_go(cow: Animal, heading: Heading) -> Int {
+  most_stamina = 1_000_000
   match cow.state {
-    :waiting if heading.across > 0 => river.length + 1_000_000 - cow.place.y
+    :waiting if heading.across > 0 => river.length + most_stamina - cow.place.y
     :swimming if cow.stamina > 0 => river.length + cow.stamina
     :swimming => river.length - cow.place.x
     :waiting | :landed | :swept => 0
