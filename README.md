@@ -27,6 +27,7 @@ It needs a UTF-8 terminal of at least 80 by 24. It's best in color, but respects
 |-|-|
 | Arrows, or w a s d | Swing the cow toward that direction, an eighth of a turn at a time, or about-turn her if it's right behind her. She keeps going |
 | Space | Hold her place, on land or in the water |
+| f | Skip to the result, as if you'd pressed nothing more. It does nothing if that would leave her standing on the near bank |
 | p or ? | Pause, and show the help |
 | Enter or Space | Close the help, or a river's opening card |
 | r | Try this crossing again, with the herd as it arrived. On the last card, start this herd again |
@@ -95,7 +96,8 @@ Each of these holds for any herd, river and steering, and says where its proof s
   gap only if someone behind her hesitates, and to swim on only if someone level or ahead does. She's
   told just to lead only if nobody with strength left hesitates. On the bank while others swim,
   she's told that it's up to the herd if each is in the last 4m or keeps a line that goes that far, and
-  otherwise to plunge. When the herd is bunched, and that the advice pays, are only tested.
+  otherwise to plunge. She's offered `f` only once she's out and others still swim. When the herd is
+  bunched, and that the advice pays, are only tested.
 - **One herd.** In a migration, every animal that set out or was born is counted exactly once: with
   the herd, or dropped out at one river. Only the old cow, the newborn and those that reached the ramp
   come to the next river. Each calf keeps its name and threshold. Each adult and calf that goes on has
@@ -109,6 +111,10 @@ Each of these holds for any herd, river and steering, and says where its proof s
   will do, and starting again from the last card are only tested.
 - **Trying again.** In a migration, a retry brings back the river and the herd exactly as they were
   on arrival. All that's left of the abandoned try is one more in the count, if any time passed in it.
+- **Skipping.** A skip leaves the crossing exactly as watching with no more keys would have, at the
+  first moment that there's a result, and changes nothing else in the game. It changes nothing at all
+  while the help or a card is up, or if watching would never bring a result. It always comes to an
+  end. That this takes under a second, and that `f` is its key, are only tested.
 - **No panics.** No index, sum or range in the game's own code can fail. The exceptions are the counts
   of ticks and tries, which are checked as the game runs. The terminal libraries aren't covered.
 
