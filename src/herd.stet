@@ -157,9 +157,25 @@ pub fn regather(survivors: [Animal], newborn: [Size], edit rng: random.Rng) -> L
   }
 
   var animals = List<Animal>()
-  for index in 0..survivors.size { animals.push(rested(survivors, index, edit rng)) }
+  for index in 0..survivors.size {
+    // This and the next loop's save the prover a long search.
+    invariant every kind: Kind, number: Int {
+      times_in(animals, kind, number) == times_in(survivors[..index], kind, number)
+    }
 
-  for number in newborn { animals.push(new_calf(number, edit rng)) }
+    animals.push(rested(survivors, index, edit rng))
+  }
+
+  for index, calf_number in newborn {
+    // As above.
+    invariant every kind: Kind, number: Int {
+      times_in(animals, kind, number)
+        == times_in(survivors, kind, number)
+          + if kind == :calf { newborn[..index].count(born => born == number) } else { 0 }
+    }
+
+    animals.push(new_calf(calf_number, edit rng))
+  }
 
   animals
 }
