@@ -53,70 +53,79 @@ two for 12 and one for 6.
 In practice, each river has its own fresh herd, and nothing carries over.
 
 ## What's proved
-Each of these holds for any herd, river and steering, and says where its proof stops.
+These rules hold for any herd, river and steering. The proofs cover what happens in the game. That
+the keys and the clock drive it, and that the screen shows it in the right places and words, are only
+tested.
 
+### In a crossing
 - **The count.** The waiting, swimming, landed and swept away are each counted truly, and always
   add up to the whole herd.
-- **Going in.** An animal enters the water only when as many as its threshold, of those within its
-  sight, have gone, and it has watched that for long enough. It starts at the water's edge. While
-  all are on the bank, only the old cow can go, and only if she's headed for the water. That an
-  animal then does go, and how it walks on land, are only tested.
-- **Shelter.** Running water is slower wherever there's a swimmer just upstream, and nowhere else.
-  Adding a body never makes it faster, and makes no difference outside that body's wake. The shade
-  and the dots for a patch of water come from that same current. How much slower it is, and putting
-  each patch on the screen, are only tested.
-- **Being carried.** That current is the one that carries and tires every swimmer, the old cow too.
-  Until it comes out, a swimmer otherwise moves only by a stroke that's no faster, along the river
-  or across it, than it can swim, and by shoves when another animal is close. Nobody gets strength
-  back. Which way the herd's swimmers stroke, and how hard and which way they shove, are only tested.
-- **Lines.** Each plunge starts a new line where she goes in, and older ones stay just as she left
-  them. An animal that goes in takes the latest. After that it changes to the latest just when she's
-  swimming within its sight and is at least as far across, and that line always goes as far as she
-  does. With only one plunge, every swimmer keeps that one line. The lines that are picked to be drawn
-  are her latest and those that swimmers keep. Where a line runs after its start, steering by it and
-  putting it on the screen are only tested.
-- **Hesitating.** A follower counts as hesitating just when it's short of the last 4m, and is past the
-  end of its own line or is cut off. `?` is the glyph for just those adults. Working out who a gap has
-  cut off, and that they then drift, are only tested.
-- **The river.** Open water runs fastest in midstream, and not at all on land. It rises a step at a
-  time to its crest, and nothing else about it, such as the ramp or how far an animal sees, changes
-  during a crossing.
-- **Coming out.** An animal is counted as landed only if it came out at the ramp, and as swept away
-  only if it came out farther down. Neither changes afterward, and nor does the place where it
-  washed up. One that gets to the ramp with strength left always lands, and a spent one never does.
-  Those that landed stay on the ramp until they're above the cliff.
-- **The end.** A crossing is over just when the old cow is out and nobody is swimming, and nobody's
-  fate changes after that. Once she's out, it always comes to that end. How soon is only tested.
-- **The result.** Its counts for the cow, the adults and the calves are true and leave nobody out,
-  each list of names is as long as its count of calves, and the rating follows the share of calves
-  at the ramp. The names, the distances, the stars for each rating and drawing the card are only
-  tested.
-- **The advice.** She's told to gather or start the herd only while nobody else is in the river and
-  someone would follow her, and to wait in the shallows only if that one can see her. She's told of a
-  gap only if someone behind her hesitates, and to swim on only if someone level or ahead does. She's
-  told just to lead only if nobody with strength left hesitates. On the bank while others swim,
-  she's told that it's up to the herd if each is in the last 4m or keeps a line that goes that far, and
-  otherwise to plunge. She's offered `f` only once she's out and others still swim. When the herd is
-  bunched, and that the advice pays, are only tested.
-- **One herd.** In a migration, every animal that set out or was born is counted exactly once: with
-  the herd, or dropped out at one river. Only the old cow, the newborn and those that reached the ramp
-  come to the next river. Each calf keeps its name and threshold. Each adult and calf that goes on has
-  the strength that it set out or was born with, and the old cow gets back half of what she lacks,
-  rounded down. The adults' new thresholds, how long each animal watches, where it stands and how the
-  newborn are drawn are only tested.
-- **Going on.** A migration starts with the Sand River's own herd, and the later rivers have their own
-  currents, ramps and sight. Going on does nothing until the crossing is over, and then records its
-  fates as they are. It ends just after the Mara, or where no adult landed, and nobody is born then.
-  The number of stars follows the calves at the Mara's ramp. The cards, the line that says what `n`
-  will do, and starting again from the last card are only tested.
-- **Trying again.** In a migration, a retry brings back the river and the herd exactly as they were
-  on arrival. All that's left of the abandoned try is one more in the count, if any time passed in it.
+- **Going in.** Each animal has a threshold: how many others it must see go before it dares. It enters
+  the water only when that many within its sight have gone, and it has finished watching them. It
+  starts at the water's edge. While all are on the bank, only the old cow can go, and only if she's
+  headed for the water. That the others then do follow, and how they walk on land, are only tested.
+- **The river.** Open water runs fastest in midstream. It speeds up a step at a time, to a limit.
+  Nothing else about the river, such as the ramp or how far an animal sees, changes during a crossing.
+- **Shelter.** The water is slower just downstream of a swimmer, and nowhere else. One more swimmer
+  never makes it faster, and changes it only just downstream of itself. The water's shade and dots
+  come from that same current. How much a swimmer slows it is only tested.
+- **Being carried.** That current carries and tires every swimmer, the old cow too, and nobody gets
+  strength back during a crossing. In the water, an animal otherwise moves only by swimming, within
+  its top speed along the river and across it, and by shoves from those close by. Which way it swims,
+  and how it's shoved, are only tested. So is that the old cow swims the way that you point her.
+- **Lines.** Each plunge starts a new line where she goes in, and the lines of earlier plunges stay
+  just as she left them. An animal takes the latest line as it goes in. After that it changes to the
+  latest exactly when she's swimming within its sight, level with it or ahead. That line always goes
+  as far as she does. The lines shown are her latest and those that swimmers keep. Where a line runs,
+  and that swimmers steer by it, are only tested.
+
+  Her latest line isn't protected in this way. If she turns back in the water and then swims on, it
+  moves to where she now is, even under swimmers who can't see her (bug 1 in REVIEWS.md).
+- **Hesitating.** A follower hesitates exactly when it's more than 4m from the far bank, and has passed
+  the end of its own line or been cut off by a gap. Just those adults are drawn as `?`. Working out who
+  a gap has cut off, and that they then drift, are only tested.
+- **Coming out.** An animal counts as landed only if it came out at the ramp, and as swept away only if
+  it came out farther down. Neither changes afterward, and nor does the place where it washed up. One
+  that gets to the ramp with strength left always lands, and one with none never does. Those that
+  landed stay on the ramp until they're above the cliff.
+- **The end.** A crossing is over exactly when the old cow has landed or washed up and nobody is
+  swimming. Nobody's fate changes after that. Once she has landed or washed up, the end always comes.
+  How soon is only tested.
+- **The result.** Its counts for the cow, the adults and the calves are true, and leave nobody out. Each
+  list of names is as long as its count of calves, and the rating goes by the share of calves at the
+  ramp. The names, the distances and the stars for each rating are only tested.
+- **The advice.** What's proved is when each piece of advice can appear, and not that it helps:
+  - Gather or start the herd: no follower is swimming, and one on the bank needs no example but hers.
+  - Wait in the shallows: someone on the bank sees enough to dare. It may still never go in (bug 2 in
+    REVIEWS.md). That the herd is bunched when she's told to plunge is only tested.
+  - A gap: someone behind her hesitates. Swim on: someone level with her or ahead does.
+  - Lead on: nobody with strength left hesitates.
+  - On the bank while others swim, she's told that it's up to the herd if each is within 4m of the far
+    bank, or keeps a line that goes that far. Otherwise she's told to plunge.
+  - Press `f`: she has landed or washed up, and others still swim.
 - **Skipping.** A skip leaves the crossing exactly as watching with no more keys would have, at the
-  first moment that there's a result, and changes nothing else in the game. It changes nothing at all
-  while the help or a card is up, or if watching would never bring a result. It always comes to an
-  end. That this takes under a second, and that `f` is its key, are only tested.
-- **No panics.** No index, sum or range in the game's own code can fail. The exceptions are the counts
-  of ticks and tries, which are checked as the game runs. The terminal libraries aren't covered.
+  first moment that there's a result, and changes nothing else. It does nothing while the help or a
+  card is up, or if watching would never bring a result. It can't hang the game. That it takes under a
+  second is only tested.
+
+### In a migration
+- **One herd.** Every animal that set out or was born is counted exactly once: with the herd, or
+  dropped out at one river. Only the old cow, the newborn and those that reached the ramp come to the
+  next river. Each calf keeps its name and threshold. Adults and calves arrive with the strength that
+  they set out or were born with, and the old cow gets back half of what she lacks, rounded down. The
+  adults' new thresholds, how long each animal watches, where it stands, and the boldness and strength
+  of the newborn are only tested.
+- **Going on.** It starts with the same herd as practice at the Sand River, and each river has its own
+  current, ramp and sight. You can't go on until the crossing is over, and its fates are then recorded
+  as they are. The migration ends after the Mara, or at a river where no adult landed, and nobody is
+  born after that. Its stars go by the calves at the Mara's ramp. Starting again from the last card is
+  only tested.
+- **Trying again.** A retry brings back the river and the herd exactly as they were on arrival. All
+  that's left of the abandoned try is one more in the count of tries, if any time passed in it.
+
+### Crashes
+The game's own code can't crash on a bad index or a number out of range, unless the count of ticks or
+of tries overflows. The libraries that it uses, such as those for the terminal, aren't covered.
 
 ## What's only tested
 - That the animals do follow, and that shelter spares the calves. Over three herds taken together,
