@@ -46,3 +46,46 @@ Two bugs, both seen in the built program. Times are the game's own, from the sta
   cases that came up, plunging at once saved no more than holding did.
 - The scripted leader on 60 herds. It never saved fewer than 11 calves at a river in practice, or
   brought fewer than 10 through a migration.
+
+## 2027-01-09, a second look, at d050277
+One more bug, a small one, seen in the built program. The code hasn't changed, so bugs 1 and 2 stand.
+
+### 3. She's told to wait for a swimmer that the river is carrying away from her
+- **Input.** `--river mara --seed 7`. Left for 8 s, Space for 10 s, Up for 1.5 s, Space for 5 s, and Up
+  for 8.5 s. She's at the head of a dense column. The one swimmer that hesitates behind her is 20m
+  downstream, where sight is 9m, and is drifting farther off. Press Space, as the advice says, and Up
+  when it changes, 5.9 s later.
+- **Right answer.** Advice that doesn't tell her to wait. NOTES.md's rule 8 says that she's only told to
+  wait where that can help, and this swimmer never comes any nearer. If she ignores it and swims on,
+  78 adults and 10 calves land.
+- **What it did.** It says "A gap! Those behind it hesitate (?) and drift. Wait for them, or swim back."
+  until that swimmer has drifted level with her, by then 38m away. Nobody rejoins, and 78 adults and
+  8 calves land.
+- **How often.** Under random steering on herd 7, holding for as long as this advice showed brought
+  nobody back in 583 of 1,688 cases. Most were brief, but 37 lasted 3 s or more, and the longest 11 s.
+- **For the owner.** Bug 2 is about different advice. NOTES.md also says that she's told of a gap for
+  any swimmer behind her that hesitates. She can be told of it without being told to wait, but if that
+  rule means these very words, it disagrees with rule 8.
+
+### For the owner to decide
+- **"Or swim back" can lose every calf.** README.md says that advice isn't proved to help. On herd 7's
+  Mara, Left for 5.7 s, Space for 10 s and Up for 7.6 s brings up the advice above, for a real gap.
+  Space for 3 s and then Up lands 82 adults and 15 calves, and ignoring it lands 77 and 2. Down for 3 s
+  and then Up lands 40 and none, though the advice shows for all of those 3 s. She drifts as she swims
+  back, and her line then moves downstream with her, as in bug 1.
+- **The advice can flip between opposites faster than it can be read.** With bug 3's keys it changes
+  between "Swim on" and "Wait for them" seven times from 28.1 s to 33 s, four of them within 0.4 s of
+  the last.
+- **Capitals don't steer.** `A` and Shift-Left do nothing, so Caps Lock stops a player who uses w a s d.
+
+### What else I tried, and found nothing wrong with
+- A player who follows the advice, and holds at a gap, on 8 herds at each river. Reacting at once or
+  every half second, it always finished, with at least 11 calves at the ramp.
+- Migrations after a bad first river, on 400 herds: 618 later crossings, 80 of them with six adults or
+  fewer. Following the advice ended each within 62 s. On a terminal, the cards for a herd of 7 adults
+  agreed with each other, from the Grumeti's opening card to the last.
+- Whether the calves need shelter even at the Sand River. Five sets of keys that land 10 to 12 calves,
+  some on long slants, landed none in a copy of the game with no shelter.
+- On a terminal: Ctrl-Z and `fg`, and SIGSTOP, in mid-crossing (no game time passes), pasted text with
+  `q`, `r` and `n` in it (ignored), closing the terminal (it exits), and no terminal (exit code 1). It
+  runs with 16 colors, 256, NO_COLOR and TERM=dumb.
