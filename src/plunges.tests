@@ -111,6 +111,31 @@ test "a second plunge, far downstream, doesn't scatter the column on the Grumeti
   expect crossing.cow().state == :swept
 }
 
+// She leads them most of the way over, and swims back to midstream, drifting as she goes.
+fn turned_back(stream: River) -> Crossing {
+  var crossing = opening(stream)
+  press(edit crossing, :up, 90)
+  press(edit crossing, :down, 50)
+  crossing
+}
+
+test "if she turns back and then swims on, her line stays, and grows only past its end" {
+  var crossing = turned_back(river.mara)
+  laid = crossing.trail.places()
+  finish(edit crossing, :up)
+  line = crossing.trail.places()
+  expect laid.size == 10 and line.size == 12 and line[..10] == laid
+  expect line[10].x > laid[9].x + 15_000
+}
+
+test "turning back and then swimming on doesn't scatter the column" {
+  (stream, adults, calves, left) = each((river.mara, 82, 13, 0), (river.grumeti, 73, 12, 2))
+  var crossing = turned_back(stream)
+  finish(edit crossing, :up)
+  expect fates(crossing, :adult).landed == adults and fates(crossing, :calf).landed == calves
+  expect fates(crossing, :adult).waiting == left and crossing.cow().state == :swept
+}
+
 // The ticket's rules for lines, worked out from where the animals go and from nothing else.
 type Model {
   // For each plunge, where she last swam forward into each 2m of the river.
