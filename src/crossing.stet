@@ -45,6 +45,12 @@ pub type Crossing {
   claim every method {
     every index in 0..@animals.size { (old self).leaves_line_alone(index, self) }
   }
+  // No part of a line ever moves once it has been laid, whoever keeps it and wherever she is.
+  claim every method {
+    every plunge in 0..=(old @older_trails).size {
+      @trail_from(plunge).keeps_all_of((old self).trail_from(plunge))
+    }
+  }
   // The result never comes too soon: once it's up, nobody's fate changes.
   claim every method {
     if (old self).is_settled() {
@@ -87,6 +93,11 @@ pub fn Crossing.current_at(self, place: Place) -> Speed {
   claim shelter.is_true_current(result, @animals, place, @stream)
 
   shelter.current_at(@animals, place, @stream)
+}
+
+// The line of her nth plunge.
+spec fn Crossing.trail_from(self, plunge: Int) -> Trail {
+  if 0 <= plunge < @older_trails.size { @older_trails[plunge] } else { @trail }
 }
 
 // The line that a swimmer keeps.
@@ -322,6 +333,11 @@ pub fn Crossing.tick(edit self) {
     @older_trails == old @older_trails + [old @trail] and @trail.starts_at(@animals[0].place)
   } else {
     @older_trails == old @older_trails
+  }
+
+  // Her line grows just when she passes its end, and from where she then is.
+  claim if (old @animals)[0].state == :swimming and @animals[0].state == :swimming {
+    @trail.is_drawn_on_from(old @trail, @animals[0].place)
   }
 
   // A swimmer takes her latest line as it goes in, and after that just when it's in her reach.

@@ -138,7 +138,7 @@ test "turning back and then swimming on doesn't scatter the column" {
 
 // The ticket's rules for lines, worked out from where the animals go and from nothing else.
 type Model {
-  // For each plunge, where she last swam forward into each 2m of the river.
+  // For each plunge, where she first swam into each 2m of the river.
   lines: List<List<Int>> = [],
   // For each animal that has gone in, which of those it keeps.
   kept: Map<Int, Int> = Map(),
@@ -149,11 +149,7 @@ fn Model.follow(edit self, before: [Animal], after: [Animal], sight: Int) {
   if cow.state == :swimming {
     if before[0].state == :waiting { @lines.push([]) }
     edit line = @lines[@lines.size - 1]
-    row = cow.place.y / 2000
-    if before[0].place.y < row * 2000 {
-      line.grow_to(row + 1, 0)
-      line[row] = cow.place.x
-    }
+    line.grow_to(max(line.size, cow.place.y / 2000 + 1), cow.place.x)
   }
 
   for index, beast in after {
@@ -203,8 +199,9 @@ fn Model.press(edit self, edit crossing: Crossing, arrow: Arrow?, ticks: Int) {
   }
 }
 
-// She walks up or down the bank, swims out, waits there, and swims back. Each is a number of ticks.
-data Sortie { walk: Walk, out: Swim, wait: Wait }
+// She walks up or down the bank, swims out, waits there, turns back, goes on again, and then swims
+// all the way back. Each is a number of ticks.
+data Sortie { walk: Walk, out: Swim, wait: Wait, back: Wait, on: Wait }
 type Walk = Int where -30 <= it <= 30
 type Swim = Int where 5 <= it <= 110
 type Wait = Int where 0 <= it <= 40
@@ -223,6 +220,8 @@ test "however often she plunges, the lines, who hesitates and the advice agree w
     model.press(edit crossing, if sortie.walk < 0 { :left } else { :right }, sortie.walk.abs())
     model.press(edit crossing, :up, sortie.out)
     model.press(edit crossing, none, sortie.wait)
+    model.press(edit crossing, :down, sortie.back)
+    model.press(edit crossing, :up, sortie.on)
     while crossing.cow().state == :swimming { model.press(edit crossing, :down, 1) }
   }
 }

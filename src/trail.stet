@@ -6,6 +6,7 @@ const mark_spacing = 2000
 // `marks[n]` is where she last swam forward through y = n * `mark_spacing`.
 pub type Trail { marks: List<Along> = [] }
   claim @marks.size * mark_spacing <= river.width + river.far_bank_depth
+  claim every method { @keeps_all_of(old self) }
 
 pub fn Trail.new() -> Trail { Trail {} }
 
@@ -23,10 +24,14 @@ pub spec fn Trail.end(self) -> Int { @marks.size * mark_spacing }
 
 pub spec fn Trail.starts_at(self, place: Place) -> Bool { @marks == [place.x] }
 
-// It has every mark that `before` had, and only the one that's level with `place` may have moved.
+// It has every mark that `before` had, just where it was.
+pub spec fn Trail.keeps_all_of(self, before: Trail) -> Bool {
+  @marks.size >= before.marks.size and every mark, x in before.marks { @marks[mark] == x }
+}
+
+// It's just as it was before, unless `place` is past its end. Then it has one more mark, there.
 pub spec fn Trail.is_drawn_on_from(self, before: Trail, place: Place) -> Bool {
-  @marks.size >= before.marks.size
-    and every mark, x in before.marks { @marks[mark] == x or mark == place.y / mark_spacing }
+  if place.y < before.end() { self == before } else { @marks == before.marks + [place.x] }
 }
 
 pub fn Trail.entry(self) -> Along? { @marks.first() }
