@@ -30,6 +30,7 @@ would cost me the chance to plunge again for those still swimming.
 13. Skipping gives every animal the same fate as watching would have, and the rest of the migration
     goes the same way.
 14. `f` never takes me past a result, or on to another river.
+15. No part of a line ever moves once it has been laid, whoever can see the old cow.
 
 ## Other rules
 - An animal sees everything within a fixed distance, which is shorter at the Grumeti. Bodies don't
@@ -41,6 +42,8 @@ would cost me the chance to plunge again for those still swimming.
 - Each plunge starts a new line. An animal that goes in takes the latest, even if it goes in at the
   same moment as she does. A swimmer keeps the line that it had, just as she left it, through any
   number of plunges. Calves keep just downstream of their line.
+- If she turns back in the water and then goes forward again, her line stays as it is until she passes
+  its end, and then grows from where she is.
 - A swimmer changes to her latest line when she's swimming, is within its sight (exactly that distance
   counts) and is at least as far across. It never goes back to an older one.
 - A swimmer hesitates and drifts if it gets ahead of its own line, or if a gap has cut it off from her

@@ -38,8 +38,9 @@ Walk well upstream of the ramp, let the herd bunch, and plunge. Wait in the shal
 boldest, and then lead them over without leaving them behind or letting them pass you. The line
 under the river says what to do next.
 
-You can swim back and plunge again, which starts a new line. Those already in the water keep the one
-that they had, unless you take them over by swimming within their sight, level with them or ahead.
+A line stays where you laid it, even if you turn back and then swim on. You can swim all the way back
+and plunge again, which starts a new line. Those already in the water keep the one that they had,
+unless you take them over by swimming within their sight, level with them or ahead.
 
 ## The migration
 The herd crosses the Sand River, the Grumeti and the Mara. Only the old cow and those that reached
@@ -74,13 +75,11 @@ tested.
   its top speed along the river and across it, and by shoves from those close by. Which way it swims,
   and how it's shoved, are only tested. So is that the old cow swims the way that you point her.
 - **Lines.** Each plunge starts a new line where she goes in, and the lines of earlier plunges stay
-  just as she left them. An animal takes the latest line as it goes in. After that it changes to the
-  latest exactly when she's swimming within its sight, level with it or ahead. That line always goes
-  as far as she does. The lines shown are her latest and those that swimmers keep. Where a line runs,
-  and that swimmers steer by it, are only tested.
-
-  Her latest line isn't protected in this way. If she turns back in the water and then swims on, it
-  moves to where she now is, even under swimmers who can't see her (bug 1 in REVIEWS.md).
+  just as she left them. No part of any line ever moves. Her latest grows just when she passes its
+  end, and from where she then is. An animal takes the latest line as it goes in. After that it
+  changes to the latest exactly when she's swimming within its sight, level with it or ahead. That
+  line always goes as far as she does. The lines shown are her latest and those that swimmers keep.
+  That swimmers steer by them is only tested.
 - **Hesitating.** A follower hesitates exactly when it's more than 4m from the far bank, and has passed
   the end of its own line or been cut off by a gap. Just those adults are drawn as `?`. Working out who
   a gap has cut off, and that they then drift, are only tested.

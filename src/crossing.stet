@@ -217,7 +217,7 @@ spec fn Crossing.is_in_her_reach(self, index: Size) -> Bool {
 }
 
 // A swimmer that's out of her reach keeps the line that it had. If she's still swimming that line,
-// she draws it on from where she is, and otherwise it stays just as she left it.
+// she may add to its end, and otherwise it stays just as she left it.
 spec fn Crossing.leaves_line_alone(self, index: Size, after: Crossing) -> Bool {
   is_swimming = @animals[index].state == :swimming and after.animals[index].state == :swimming
   (had, has) = (@trail_of(@animals[index]), after.trail_of(after.animals[index]))
@@ -373,7 +373,6 @@ pub fn Crossing.tick(edit self) {
     ending.way_to_go(@animals) < ending.way_to_go(old @animals)
   }
 
-  cow_was_at = @cow().place
   spec before = @animals
   spec is_ending = @cow().is_out() and not @is_settled()
   cow = @next_for(0)
@@ -385,7 +384,7 @@ pub fn Crossing.tick(edit self) {
   }
 
   if is_plunge { @older_trails.push(replace(edit @trail, Trail.new())) }
-  if cow.state is :swimming { @trail.record(cow_was_at, cow.place) }
+  if cow.state is :swimming { @trail.record(cow.place) }
   @ticks += 1
   if @ticks % river.ticks_per_rise == 0 { @stream.rise() }
 }

@@ -12,7 +12,7 @@ test "resolve comes from a swimmer close ahead, and not from behind or across a 
 
 test "a swimmer leans upstream to keep its line, but one that hesitates goes with the water" {
   var trail = Trail.new()
-  trail.record(Place { x: 20_000, y: -1 }, Place { x: 20_000, y: 0 })
+  trail.record(Place { x: 20_000, y: 0 })
   expect line_for(swimmer(500, 1), trail, river.mara) == 20_000
   expect line_for(swimmer(500, 0), trail, river.mara) is none
   expect swim(swimmer(500, 1), 20_000, 100).x == -100
@@ -54,7 +54,7 @@ test "a swimmer hesitates after three seconds behind a gap, until the old cow sw
 
 test "calves keep just downstream of her line, and nobody has a line ahead of her" {
   var trail = Trail.new()
-  trail.record(Place { x: 20_000, y: -1 }, Place { x: 20_000, y: 0 })
+  trail.record(Place { x: 20_000, y: 0 })
   expect line_for(Animal { ..swimmer(500, 1), kind: :calf }, trail, river.mara) == 22_500
   expect line_for(swimmer(2000, animal.full_resolve), trail, river.mara) is none
 }

@@ -3,20 +3,18 @@ import ./river { Along, Place }
 
 const mark_spacing = 2000
 
-// `marks[n]` is where she last swam forward through y = n * `mark_spacing`.
+// `marks[n]` is where she first swam through y = n * `mark_spacing`.
 pub type Trail { marks: List<Along> = [] }
   claim @marks.size * mark_spacing <= river.width + river.far_bank_depth
   claim every method { @keeps_all_of(old self) }
 
 pub fn Trail.new() -> Trail { Trail {} }
 
-// Notes a move of the old cow's.
-pub fn Trail.record(edit self, from: Place, to: Place) {
-  claim @is_drawn_on_from(old self, to)
+// Notes where the old cow has swum to.
+pub fn Trail.record(edit self, place: Place) {
+  claim @is_drawn_on_from(old self, place)
 
-  mark = to.y.floor_div(mark_spacing)
-  if mark < 0 or mark <= from.y.floor_div(mark_spacing) { return }
-  if mark < @marks.size { @marks[mark] = to.x } else { @marks.push(to.x) }
+  if place.y >= @marks.size * mark_spacing { @marks.push(place.x) }
 }
 
 // A swimmer that's this far across has got ahead of the trail.
@@ -46,11 +44,12 @@ pub fn Trail.places(self) -> List<Place> {
   List.filled_by(@marks.size, mark => Place { x: @marks[mark], y: mark * mark_spacing })
 }
 
-test "a trail follows her forward, and stays as she swims back" {
+test "a trail follows her forward, and stays as she swims back and then on" {
   var trail = Trail.new()
-  trail.record(Place { x: 500, y: -100 }, Place { x: 500, y: 0 })
-  trail.record(Place { x: 900, y: 1900 }, Place { x: 1000, y: 2000 })
-  trail.record(Place { x: 3000, y: 2000 }, Place { x: 3000, y: 1900 })
+  trail.record(Place { x: 500, y: 0 })
+  trail.record(Place { x: 1000, y: 2000 })
+  trail.record(Place { x: 3000, y: 1900 })
+  trail.record(Place { x: 3100, y: 2000 })
   expect trail.entry() == 500 and trail.aim(0) == 1000 and trail.aim(3999) == 1000
   expect trail.aim(4000) is none
 }
