@@ -562,3 +562,20 @@ test "both forms of the help mention f, and fit between the status line and the 
   expect over_river.contains("╭ The Living Breakwater") and over_river.contains("╯")
   expect not over_river.contains("…")
 }
+
+fn Player.advice(edit self) -> Text { @screen().lines()[22] }
+
+const hold_at_gap = "A gap! Those behind it hesitate (?) and drift. Hold (space) for them."
+
+test "at a gap she's told to hold, and holding mends it and saves the calves" {
+  var player = Player.new(App.practice(2, 7))
+  player.play([("a", 57), (" ", 100), ("w", 76)])
+  expect player.app.crossing.ticks == 233 and player.advice() == hold_at_gap
+  player.play([(" ", 10)])
+  expect player.advice() == hold_at_gap
+  player.wait(1)
+  expect player.advice().starts_with("Lead them on a slant")
+  player.wait(19)
+  player.press("wf")
+  expect player.shows("Adults 82 1 0 Calves 15 1 0")
+}
