@@ -1,5 +1,7 @@
+import ./heading { Arrow }
 import ./plunges
 import ./river
+import ./skip
 
 // Ticks until the advice changes, and returns the new advice.
 fn next_advice(edit crossing: Crossing) -> Advice {
@@ -204,4 +206,39 @@ test "after a crossing, the line counts those that would go on, or says that it'
   })
 
   expect what_comes_next(journey, animals) == "Press r to try again, or n to {words}."
+}
+
+// She plunges at the Mara and swims on without a pause, until she's told of a gap.
+fn at_gap(seed: Int) -> Crossing {
+  var crossing = Crossing.new(river.mara, seed)
+  plunges.press(edit crossing, :left, 57)
+  plunges.press(edit crossing, none, 100)
+  crossing.steer(:up)
+  while next_advice(edit crossing) != :close_gap { expect not crossing.is_over() }
+
+  crossing
+}
+
+// How many calves land if she's given this key for three seconds, and then swims on.
+fn calves_saved(start: Crossing, key: Arrow?) -> Int {
+  var crossing = copy start
+  plunges.press(edit crossing, key, 30)
+  crossing.steer(:up)
+  ended = skip.to_result(crossing) else panic("it has no result")
+  outcome.tally_of(ended.animals, :calf).landed
+}
+
+// The keys that a player might press on reading these words. With no arrow, the key is space.
+fn keys_offered(words: Str) -> List<Arrow?> {
+  meanings: [(Str, Arrow?); 4] = [("hold", none), ("wait", none), ("back", :down), ("swim on", :up)]
+  meanings.filter(((word, _)) => words.lower_ascii().contains(word)).map(((_, key)) => key)
+}
+
+test "each thing that she's told to do at a gap saves more calves than ignoring it does" {
+  crossing = at_gap(each(1..=8))
+  keys = keys_offered(advise(crossing).words)
+  expect not keys.is_empty()
+  for key in keys {
+    expect calves_saved(crossing, key) > calves_saved(crossing, :up)
+  }
 }
