@@ -13,7 +13,7 @@ pub table Advice | words: Str                                     | is_urgent: B
   draw_them_in   | "Hold (space) in the shallows until the boldest follow you." | true
   go_back        | "Nobody is following. Swim back (↓) to where they can see you." | true
   swim_on        | "Those ahead of you have nobody to follow. Swim on (↑)!" | true
-  close_gap      | "A gap! Those behind it hesitate (?) and drift. Wait for them, or swim back." | true
+  close_gap      | "A gap! Those behind it hesitate (?) and drift. Hold (space) for them." | true
   lead           | "Lead them on a slant to the ramp (^), and stay close to the head of the column." | false
   rejoin         | "They've gone in without you. Plunge (↑) and lead them!" | true
   cross_alone    | "Nobody is left who would follow you. Cross over (↑) to finish." | false

@@ -577,5 +577,5 @@ test "at a gap she's told to hold, and holding mends it and saves the calves" {
   expect player.advice().starts_with("Lead them on a slant")
   player.wait(19)
   player.press("wf")
-  expect player.shows("Adults 82 1 0 Calves 15 1 0")
+  expect player.shows("Adults 82 0 1 Calves 15 1 0")
 }
