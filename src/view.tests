@@ -579,3 +579,30 @@ test "at a gap she's told to hold, and holding mends it and saves the calves" {
   player.press("wf")
   expect player.shows("Adults 82 0 1 Calves 15 1 0")
 }
+
+// At 33 s she's at the head of a column, and the one that hesitates behind her is 20m downstream.
+fn Player.with_one_adrift() -> Player {
+  var player = Player.new(App.practice(2, 7))
+  player.play([("a", 80), (" ", 100), ("w", 15), (" ", 50), ("w", 85)])
+  player
+}
+
+test "she's told not to wait for a swimmer that the river is carrying away" {
+  var player = Player.with_one_adrift()
+  while player.app.crossing.ticks <= 410 {
+    expect player.advice() == "Don't wait for those adrift (?). Make for the ramp (^)."
+    player.wait(1)
+  }
+
+  player.press("f")
+  expect player.shows("Adults 78") and player.shows("Calves 10")
+}
+
+test "if she waits for that swimmer anyway, she's never told to hold" {
+  var player = Player.with_one_adrift()
+  player.press(" ")
+  for _ in 0..=59 {
+    expect not player.advice().contains("Hold")
+    player.wait(1)
+  }
+}
