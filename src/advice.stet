@@ -2,6 +2,7 @@
 import ./animal { Animal }
 import ./crossing { Crossing }
 import ./herd
+import ./holding
 import ./migration { Migration }
 import ./outcome
 import ./steering
@@ -79,6 +80,20 @@ spec fn runs_out_of_line(beast: Animal, crossing: Crossing) -> Bool {
   beast.state == :swimming and beast.place.y < 20_000 and crossing.trail_of(beast).end() < 20_000
 }
 
+// She's leading, and one that she could save hesitates behind her. None that's level or ahead has
+// outrun its line.
+spec fn has_gap_behind(crossing: Crossing) -> Bool {
+  cow = crossing.animals[0]
+  cow.state == :swimming
+    and cow.stamina > 0
+    and crossing.animals.any(beast => needs_her(beast, crossing) and beast.place.y < cow.place.y)
+    and not crossing.animals.any(
+      beast => needs_her(beast, crossing)
+        and beast.place.y >= cow.place.y
+        and beast.place.y >= crossing.trail_of(beast).end()
+    )
+}
+
 // What each line tells the player about the herd and the old cow.
 spec fn is_true_of(advice: Advice, crossing: Crossing) -> Bool {
   animals = crossing.animals
@@ -101,8 +116,7 @@ spec fn is_true_of(advice: Advice, crossing: Crossing) -> Bool {
     :go_back => is_leading and has_volunteer and not has_column
     :swim_on => is_leading
       and animals.any(beast => needs_her(beast, crossing) and beast.place.y >= cow.place.y)
-    :close_gap => is_leading
-      and animals.any(beast => needs_her(beast, crossing) and beast.place.y < cow.place.y)
+    :close_gap => has_gap_behind(crossing) and holding.would_bring_one_back(crossing)
     :lead => is_leading and has_column and not animals.any(beast => needs_her(beast, crossing))
     :rejoin => cow.state == :waiting and has_column and has_short_line
     :cross_alone => (cow.state == :waiting or is_leading) and not has_volunteer and not has_column
@@ -115,6 +129,11 @@ spec fn is_true_of(advice: Advice, crossing: Crossing) -> Bool {
 
 pub fn advise(crossing: Crossing) -> Advice {
   claim is_true_of(result, crossing)
+
+  // She's always told to hold where that would work.
+  claim if has_gap_behind(crossing) and holding.would_bring_one_back(crossing) {
+    result == :close_gap
+  }
 
   cow = crossing.cow()
   if cow.is_out() {

@@ -16,7 +16,7 @@ fn ticked(crossing: Crossing) -> Crossing? {
 }
 
 // The crossing after it has been watched for this many ticks, with no key pressed.
-spec fn watched(start: Crossing, ticks: Int) -> Crossing? {
+pub spec fn watched(start: Crossing, ticks: Int) -> Crossing? {
   if ticks <= 0 { start } else { ticked(try watched(start, ticks - 1)) }
 }
 
