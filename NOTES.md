@@ -31,6 +31,7 @@ would cost me the chance to plunge again for those still swimming.
     goes the same way.
 14. `f` never takes me past a result, or on to another river.
 15. No part of a line ever moves once it has been laid, whoever can see the old cow.
+16. At a gap, she's told to hold just when holding would bring one of them back within 10 seconds.
 
 ## Other rules
 - An animal sees everything within a fixed distance, which is shorter at the Grumeti. Bodies don't
@@ -53,8 +54,12 @@ would cost me the chance to plunge again for those still swimming.
 - Swimmers shelter each other, and close each other's gaps, whichever lines they keep.
 - On the bank, while others swim, she's told "It's up to the herd now." if each of them is in the last
   4m or keeps a line that goes that far, even if a gap has cut it off. Otherwise she's told to plunge.
-- In the water, she's told of a gap for any swimmer behind her that hesitates, including one that has
-  come to the end of an older line, unless another has outrun its line and is level or ahead.
+- In the water, there's a gap if any swimmer behind her with strength left hesitates, including one
+  that has come to the end of an older line, unless another has outrun its line and is level or ahead.
+- At a gap the advice is "A gap! Those behind it hesitate (?) and drift. Hold (space) for them." if
+  holding her place from that moment would bring back one of those now hesitating behind her within
+  10 seconds. That one has to stop hesitating while it has strength left and is short of the last 4m.
+  Otherwise it's "Don't wait for those adrift (?). Make for the ramp (^)."
 - Swimming is tiring, and more so in fast water or against it. A spent animal can't climb the ramp,
   and washes up below it. Nobody drowns: whoever reaches the downstream edge washes up at once, on
   the far bank.

@@ -97,7 +97,10 @@ tested.
   - Gather or start the herd: no follower is swimming, and one on the bank needs no example but hers.
   - Wait in the shallows: someone on the bank sees enough to dare. It may still never go in (bug 2 in
     REVIEWS.md). That the herd is bunched when she's told to plunge is only tested.
-  - A gap: someone behind her hesitates. Swim on: someone level with her or ahead does.
+  - Hold at a gap: someone behind her hesitates, and nobody level or ahead has outrun its line. She's
+    then told to hold exactly when holding would bring one of those behind her back within 10 seconds,
+    with strength left and short of the last 4m. Otherwise she's told not to wait.
+  - Swim on: someone level with her or ahead hesitates.
   - Lead on: nobody with strength left hesitates.
   - On the bank while others swim, she's told that it's up to the herd if each is within 4m of the far
     bank, or keeps a line that goes that far. Otherwise she's told to plunge.

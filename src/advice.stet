@@ -15,6 +15,7 @@ pub table Advice | words: Str                                     | is_urgent: B
   go_back        | "Nobody is following. Swim back (↓) to where they can see you." | true
   swim_on        | "Those ahead of you have nobody to follow. Swim on (↑)!" | true
   close_gap      | "A gap! Those behind it hesitate (?) and drift. Hold (space) for them." | true
+  leave_them     | "Don't wait for those adrift (?). Make for the ramp (^)." | true
   lead           | "Lead them on a slant to the ramp (^), and stay close to the head of the column." | false
   rejoin         | "They've gone in without you. Plunge (↑) and lead them!" | true
   cross_alone    | "Nobody is left who would follow you. Cross over (↑) to finish." | false
@@ -67,7 +68,8 @@ fn with_column(crossing: Crossing) -> Advice {
     beast => beast.place.y >= cow.place.y and crossing.trail_of(beast).aim(beast.place.y) is none
   )
   has_gap = adrift.any(beast => beast.place.y < cow.place.y)
-  if has_gap and not is_overtaken { :close_gap } else { :swim_on }
+  if is_overtaken or not has_gap { return :swim_on }
+  if holding.brings_one_back(crossing) { :close_gap } else { :leave_them }
 }
 
 // One that hesitates, and that she could still save.
@@ -117,6 +119,7 @@ spec fn is_true_of(advice: Advice, crossing: Crossing) -> Bool {
     :swim_on => is_leading
       and animals.any(beast => needs_her(beast, crossing) and beast.place.y >= cow.place.y)
     :close_gap => has_gap_behind(crossing) and holding.would_bring_one_back(crossing)
+    :leave_them => has_gap_behind(crossing) and not holding.would_bring_one_back(crossing)
     :lead => is_leading and has_column and not animals.any(beast => needs_her(beast, crossing))
     :rejoin => cow.state == :waiting and has_column and has_short_line
     :cross_alone => (cow.state == :waiting or is_leading) and not has_volunteer and not has_column

@@ -1,6 +1,11 @@
-// What would come of it if the old cow held her place from now on.
+// What would come of it if the old cow held her place from now on. That's found by playing a copy
+// of the crossing, so it's exactly what would happen.
 import ./crossing { Crossing }
 import ./skip
+import ./steering
+
+// Holding has this many ticks in which to work.
+const patience = 100
 
 fn holding(crossing: Crossing) -> Crossing {
   var held = crossing
@@ -20,10 +25,42 @@ spec fn is_brought_back(index: Size, now: Crossing, later: Crossing) -> Bool {
     and after.place.y < 20_000
 }
 
+spec fn has_worked_after(ticks: Int, now: Crossing) -> Bool {
+  skip.watched(holding(now), ticks) is some(later)
+    and any index in 0..now.animals.size { is_brought_back(index, now, later) }
+}
+
 // Within 10 seconds, holding would bring back one of those that now hesitate behind her.
 pub spec fn would_bring_one_back(now: Crossing) -> Bool {
-  any ticks in 1..=100 {
-    skip.watched(holding(now), ticks) is some(later)
-      and any index in 0..now.animals.size { is_brought_back(index, now, later) }
+  any ticks in 1..=100 { has_worked_after(ticks, now) }
+}
+
+fn is_one_back(now: Crossing, later: Crossing) -> Bool {
+  proved require later.animals.size == now.animals.size
+  claim result == any index in 0..now.animals.size { is_brought_back(index, now, later) }
+
+  for index, before in now.animals {
+    if not now.is_hesitating(before) or before.place.y >= now.cow().place.y { continue }
+    after = later.animals[index]
+    if after.is_spent() or steering.can_see_ramp(after) { continue }
+    if not later.is_hesitating(after) { return true }
   }
+
+  false
+}
+
+pub fn brings_one_back(now: Crossing) -> Bool {
+  claim result == would_bring_one_back(now)
+
+  var later = holding(now)
+  for ticks in 0..patience {
+    invariant skip.watched(holding(now), ticks) == later
+    invariant every earlier in 1..=ticks { not has_worked_after(earlier, now) }
+
+    later.tick()
+    prove is_one_back(now, later) == has_worked_after(ticks + 1, now)
+    if is_one_back(now, later) { return true }
+  }
+
+  false
 }

@@ -80,7 +80,7 @@ pub fn plunge(beast: Animal, rally: Along) -> Stride {
   Stride { y: if beast.place.y > -balk_distance { wading_speed } else { beast.kind.walk } }
 }
 
-fn can_see_ramp(beast: Animal) -> Bool { beast.place.y >= river.width - last_stretch }
+pub fn can_see_ramp(beast: Animal) -> Bool { beast.place.y >= river.width - last_stretch }
 
 // Whether a swimmer has noticed the ramp, or its trail goes as far as where it will.
 pub fn finds_ramp(beast: Animal, trail: Trail) -> Bool {
