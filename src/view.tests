@@ -606,3 +606,29 @@ test "if she waits for that swimmer anyway, she's never told to hold" {
     player.wait(1)
   }
 }
+
+test "in the shallows, where holding would bring nobody in, she's told to swim back" {
+  var player = Player.new(App.practice(2, 7))
+  player.play([("a", 60), (" w", 10), (" d", 50), (" ", 0)])
+  for _ in 0..=200 {
+    expect player.advice() == "Nobody is following. Swim back (↓) to the herd."
+    expect player.shows("99 waiting")
+    player.wait(1)
+  }
+}
+
+test "where the boldest will follow, she's told to hold in the shallows until the first does" {
+  var player = Player.new(App.practice(2, 7))
+  player.play([("a", 57), (" ", 100), ("w", 2)])
+  for tick in 159..175 {
+    if tick == 172 { player.press(" ") }
+    expect player.advice() == "Hold (space) in the shallows until the boldest follow you."
+    expect player.shows("99 waiting")
+    player.wait(1)
+  }
+
+  expect not player.shows("99 waiting") and not player.shows("in the shallows")
+  player.wait(27)
+  player.press("wf")
+  expect player.shows("Adults 82 1 0 Calves 13 3 0")
+}
