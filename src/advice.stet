@@ -82,6 +82,22 @@ spec fn runs_out_of_line(beast: Animal, crossing: Crossing) -> Bool {
   beast.state == :swimming and beast.place.y < 20_000 and crossing.trail_of(beast).end() < 20_000
 }
 
+// She's leading, alone, in the first 5m. One on the bank needs no example but hers, and one there
+// sees enough to dare.
+spec fn is_seen_in_shallows(crossing: Crossing) -> Bool {
+  animals = crossing.animals
+  cow = animals[0]
+  cow.state == :swimming
+    and cow.stamina > 0
+    and cow.place.y < 5000
+    and not animals.any(beast => beast.kind != :old_cow and beast.state == :swimming)
+    and animals.any(beast => beast.state == :waiting and beast.threshold <= 1)
+    and animals.any(
+      beast => beast.state == :waiting
+        and herd.seen_to_have_gone(animals, beast.place, crossing.stream.sight) >= beast.threshold
+    )
+}
+
 // She's leading, and one that she could save hesitates behind her. None that's level or ahead has
 // outrun its line.
 spec fn has_gap_behind(crossing: Crossing) -> Bool {
@@ -109,17 +125,13 @@ spec fn is_true_of(advice: Advice, crossing: Crossing) -> Bool {
   match advice {
     :go_upstream | :gather | :plunge => cow.state == :waiting and has_volunteer and not has_column
     // She's only told to wait where waiting works.
-    :draw_them_in => is_leading
-      and not has_column
-      and animals.any(
-        beast => beast.state == :waiting
-          and herd.seen_to_have_gone(animals, beast.place, crossing.stream.sight) >= beast.threshold
-      )
+    :draw_them_in =>
+      is_seen_in_shallows(crossing) and holding.would_bring_one(:into_water, crossing)
     :go_back => is_leading and has_volunteer and not has_column
     :swim_on => is_leading
       and animals.any(beast => needs_her(beast, crossing) and beast.place.y >= cow.place.y)
-    :close_gap => has_gap_behind(crossing) and holding.would_bring_one_back(crossing)
-    :leave_them => has_gap_behind(crossing) and not holding.would_bring_one_back(crossing)
+    :close_gap => has_gap_behind(crossing) and holding.would_bring_one(:back, crossing)
+    :leave_them => has_gap_behind(crossing) and not holding.would_bring_one(:back, crossing)
     :lead => is_leading and has_column and not animals.any(beast => needs_her(beast, crossing))
     :rejoin => cow.state == :waiting and has_column and has_short_line
     :cross_alone => (cow.state == :waiting or is_leading) and not has_volunteer and not has_column
@@ -134,7 +146,11 @@ pub fn advise(crossing: Crossing) -> Advice {
   claim is_true_of(result, crossing)
 
   // She's always told to hold where that would work.
-  claim if has_gap_behind(crossing) and holding.would_bring_one_back(crossing) {
+  claim if is_seen_in_shallows(crossing) and holding.would_bring_one(:into_water, crossing) {
+    result == :draw_them_in
+  }
+
+  claim if has_gap_behind(crossing) and holding.would_bring_one(:back, crossing) {
     result == :close_gap
   }
 

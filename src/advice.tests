@@ -242,3 +242,49 @@ test "each thing that she's told to do at a gap saves more calves than ignoring 
     expect calves_saved(crossing, key) > calves_saved(crossing, :up)
   }
 }
+
+// Holds her place for 10 seconds, and says whether anyone went in, or came back from behind her.
+fn holding_helps(start: Crossing) -> Bool {
+  var crossing = copy start
+  has_column = start.tally().swimming > 1
+  for _ in 0..100 {
+    plunges.press(edit crossing, none, 1)
+    for index, beast in crossing.animals {
+      was = start.animals[index]
+      if index == 0 or beast.state != :swimming { continue }
+      if not has_column { return true }
+      was_adrift = start.is_hesitating(was) and was.place.y < start.cow().place.y
+      is_back = not crossing.is_hesitating(beast) and beast.stamina > 0 and beast.place.y < 20_000
+      if was_adrift and is_back { return true }
+    }
+  }
+
+  false
+}
+
+// A key, and how many seconds pass after it. With no arrow, the key is space.
+data Move { arrow: Arrow?, seconds: Pause }
+type Pause = Int where 1 <= it <= 6
+
+test "however she's steered in the water, the words say to hold only where holding helps" (
+  stage: river.Stage,
+  seed: u32,
+  gathering_ticks: u8,
+  moves: [Move; 5],
+) {
+  // A small herd keeps the looks ahead cheap.
+  var crossing = Crossing.new(river.River { ..river.route[stage], adults: 18, calves: 2 }, seed)
+  plunges.press(edit crossing, :left, 57)
+  plunges.press(edit crossing, none, gathering_ticks)
+  plunges.press(edit crossing, :up, 10)
+  for move in moves {
+    crossing.hold()
+    for _ in 0..move.seconds {
+      plunges.press(edit crossing, move.arrow, 10)
+      if crossing.cow().state != :swimming { continue }
+      words = advise(crossing).words
+      if words.contains("Hold") { expect holding_helps(crossing) }
+      if words.contains("Don't wait") { expect not holding_helps(crossing) }
+    }
+  }
+}

@@ -7,6 +7,9 @@ import ./steering
 // Holding has this many ticks in which to work.
 const patience = 100
 
+// Where holding is meant to bring a follower.
+pub type Aim = into_water | back
+
 fn holding(crossing: Crossing) -> Crossing {
   var held = crossing
   held.hold()
@@ -25,19 +28,35 @@ spec fn is_brought_back(index: Size, now: Crossing, later: Crossing) -> Bool {
     and after.place.y < 20_000
 }
 
-spec fn has_worked_after(ticks: Int, now: Crossing) -> Bool {
-  skip.watched(holding(now), ticks) is some(later)
-    and any index in 0..now.animals.size { is_brought_back(index, now, later) }
+// The one at `index` is a follower that's on the bank, and by `later` it's swimming.
+spec fn is_brought_in(index: Size, now: Crossing, later: Crossing) -> Bool {
+  now.animals.get(index) is some(before)
+    and later.animals.get(index) is some(after)
+    and before.kind != :old_cow
+    and before.state == :waiting
+    and after.state == :swimming
 }
 
-// Within 10 seconds, holding would bring back one of those that now hesitate behind her.
-pub spec fn would_bring_one_back(now: Crossing) -> Bool {
-  any ticks in 1..=100 { has_worked_after(ticks, now) }
+spec fn is_brought(aim: Aim, index: Size, now: Crossing, later: Crossing) -> Bool {
+  match aim {
+    :into_water => is_brought_in(index, now, later)
+    :back => is_brought_back(index, now, later)
+  }
+}
+
+spec fn has_worked_after(ticks: Int, aim: Aim, now: Crossing) -> Bool {
+  skip.watched(holding(now), ticks) is some(later)
+    and any index in 0..now.animals.size { is_brought(aim, index, now, later) }
+}
+
+// Holding would work for at least one of them, within 10 seconds.
+pub spec fn would_bring_one(aim: Aim, now: Crossing) -> Bool {
+  any ticks in 1..=100 { has_worked_after(ticks, aim, now) }
 }
 
 fn is_one_back(now: Crossing, later: Crossing) -> Bool {
   proved require later.animals.size == now.animals.size
-  claim result == any index in 0..now.animals.size { is_brought_back(index, now, later) }
+  claim result == any index in 0..now.animals.size { is_brought(:back, index, now, later) }
 
   for index, before in now.animals {
     if not now.is_hesitating(before) or before.place.y >= now.cow().place.y { continue }
@@ -50,15 +69,15 @@ fn is_one_back(now: Crossing, later: Crossing) -> Bool {
 }
 
 pub fn brings_one_back(now: Crossing) -> Bool {
-  claim result == would_bring_one_back(now)
+  claim result == would_bring_one(:back, now)
 
   var later = holding(now)
   for ticks in 0..patience {
     invariant skip.watched(holding(now), ticks) == later
-    invariant every earlier in 1..=ticks { not has_worked_after(earlier, now) }
+    invariant every earlier in 1..=ticks { not has_worked_after(earlier, :back, now) }
 
     later.tick()
-    prove is_one_back(now, later) == has_worked_after(ticks + 1, now)
+    prove is_one_back(now, later) == has_worked_after(ticks + 1, :back, now)
     if is_one_back(now, later) { return true }
   }
 
