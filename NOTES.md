@@ -31,7 +31,9 @@ would cost me the chance to plunge again for those still swimming.
     goes the same way.
 14. `f` never takes me past a result, or on to another river.
 15. No part of a line ever moves once it has been laid, whoever can see the old cow.
-16. At a gap, she's told to hold just when holding would bring one of them back within 10 seconds.
+16. In the water, she's only told to hold for others when holding would bring one of them in, or
+    back, within 10 seconds.
+17. At a gap, or seen in the shallows, she's always told to hold if it would do that.
 
 ## Other rules
 - An animal sees everything within a fixed distance, which is shorter at the Grumeti. Bodies don't
@@ -54,6 +56,10 @@ would cost me the chance to plunge again for those still swimming.
 - Swimmers shelter each other, and close each other's gaps, whichever lines they keep.
 - On the bank, while others swim, she's told "It's up to the herd now." if each of them is in the last
   4m or keeps a line that goes that far, even if a gap has cut it off. Otherwise she's told to plunge.
+- She's seen in the shallows if she's swimming alone, less than 5m out, while one on the bank needs no
+  example but hers and one there sees enough to dare. She's then told to hold if holding her place from
+  that moment would bring a follower into the water within 10 seconds, and otherwise to swim back.
+- The advice to swim back always reads "Nobody is following. Swim back (↓) to the herd."
 - In the water, there's a gap if any swimmer behind her with strength left hesitates, including one
   that has come to the end of an older line, unless another has outrun its line and is level or ahead.
 - At a gap the advice is "A gap! Those behind it hesitate (?) and drift. Hold (space) for them." if

@@ -93,10 +93,12 @@ tested.
 - **The result.** Its counts for the cow, the adults and the calves are true, and leave nobody out. Each
   list of names is as long as its count of calves, and the rating goes by the share of calves at the
   ramp. The names, the distances and the stars for each rating are only tested.
-- **The advice.** What's proved is when each piece of advice can appear, and not that it helps:
+- **The advice.** What's proved is when each piece of advice can appear, and not that it saves calves:
   - Gather or start the herd: no follower is swimming, and one on the bank needs no example but hers.
-  - Wait in the shallows: someone on the bank sees enough to dare. It may still never go in (bug 2 in
-    REVIEWS.md). That the herd is bunched when she's told to plunge is only tested.
+    That the herd is bunched when she's told to plunge is only tested.
+  - Hold in the shallows: she's alone in the first 5m, someone on the bank needs no example but hers,
+    and someone there sees enough to dare. She's then told to hold exactly when holding would bring a
+    follower into the water within 10 seconds. Otherwise she's told to swim back.
   - Hold at a gap: someone behind her hesitates, and nobody level or ahead has outrun its line. She's
     then told to hold exactly when holding would bring one of those behind her back within 10 seconds,
     with strength left and short of the last 4m. Otherwise she's told not to wait.

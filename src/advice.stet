@@ -7,20 +7,20 @@ import ./migration { Migration }
 import ./outcome
 import ./steering
 
-pub table Advice | words: Str                                     | is_urgent: Bool {
+pub table Advice | words: Str                                        | is_urgent: Bool {
   go_upstream    | "The current runs to the right, so walk the herd well upstream of the ramp (←)." | false
   gather         | "Hold (space) while they bunch up. Not too long: the river is rising." | false
   plunge         | "They're bunched, and nobody wants to go first. Plunge (↑)!" | false
   draw_them_in   | "Hold (space) in the shallows until the boldest follow you." | true
-  go_back        | "Nobody is following. Swim back (↓) to where they can see you." | true
+  go_back        | "Nobody is following. Swim back (↓) to the herd." | true
   swim_on        | "Those ahead of you have nobody to follow. Swim on (↑)!" | true
   close_gap      | "A gap! Those behind it hesitate (?) and drift. Hold (space) for them." | true
   leave_them     | "Don't wait for those adrift (?). Make for the ramp (^)." | true
   lead           | "Lead them on a slant to the ramp (^), and stay close to the head of the column." | false
   rejoin         | "They've gone in without you. Plunge (↑) and lead them!" | true
   cross_alone    | "Nobody is left who would follow you. Cross over (↑) to finish." | false
-  spent          | "The old cow is spent, and the river has her." | true
-  watch          | "It's up to the herd now."                     | false
+  spent          | "The old cow is spent, and the river has her."    | true
+  watch          | "It's up to the herd now."                        | false
   watch_or_skip  | "It's up to the herd now. Press f to skip to the result." | false
   over           | "Press r to try this crossing again, or n for the next river." | false
 }
@@ -50,7 +50,8 @@ fn without_column(crossing: Crossing) -> Advice {
   is_seen = crossing.animals.any(
     beast => beast.state == :waiting and herd.dares(beast, crossing.animals, crossing.stream)
   )
-  if is_seen and cow.place.y < shallows { :draw_them_in } else { :go_back }
+  if not is_seen or cow.place.y >= shallows { return :go_back }
+  if holding.brings_one(:into_water, crossing) { :draw_them_in } else { :go_back }
 }
 
 fn with_column(crossing: Crossing) -> Advice {
@@ -69,7 +70,7 @@ fn with_column(crossing: Crossing) -> Advice {
   )
   has_gap = adrift.any(beast => beast.place.y < cow.place.y)
   if is_overtaken or not has_gap { return :swim_on }
-  if holding.brings_one_back(crossing) { :close_gap } else { :leave_them }
+  if holding.brings_one(:back, crossing) { :close_gap } else { :leave_them }
 }
 
 // One that hesitates, and that she could still save.

@@ -32,8 +32,8 @@ spec fn is_brought_back(index: Size, now: Crossing, later: Crossing) -> Bool {
 spec fn is_brought_in(index: Size, now: Crossing, later: Crossing) -> Bool {
   now.animals.get(index) is some(before)
     and later.animals.get(index) is some(after)
-    and before.kind != :old_cow
     and before.state == :waiting
+    and after.kind != :old_cow
     and after.state == :swimming
 }
 
@@ -54,31 +54,36 @@ pub spec fn would_bring_one(aim: Aim, now: Crossing) -> Bool {
   any ticks in 1..=100 { has_worked_after(ticks, aim, now) }
 }
 
-fn is_one_back(now: Crossing, later: Crossing) -> Bool {
+fn has_worked(aim: Aim, now: Crossing, later: Crossing) -> Bool {
   proved require later.animals.size == now.animals.size
-  claim result == any index in 0..now.animals.size { is_brought(:back, index, now, later) }
+  claim result == any index in 0..now.animals.size { is_brought(aim, index, now, later) }
 
   for index, before in now.animals {
-    if not now.is_hesitating(before) or before.place.y >= now.cow().place.y { continue }
     after = later.animals[index]
-    if after.is_spent() or steering.can_see_ramp(after) { continue }
-    if not later.is_hesitating(after) { return true }
+    has_come = match aim {
+      :into_water => before.state == :waiting and after.is_following()
+      :back => now.is_hesitating(before)
+        and before.place.y < now.cow().place.y
+        and not (later.is_hesitating(after) or after.is_spent() or steering.can_see_ramp(after))
+    }
+
+    if has_come { return true }
   }
 
   false
 }
 
-pub fn brings_one_back(now: Crossing) -> Bool {
-  claim result == would_bring_one(:back, now)
+pub fn brings_one(aim: Aim, now: Crossing) -> Bool {
+  claim result == would_bring_one(aim, now)
 
   var later = holding(now)
   for ticks in 0..patience {
     invariant skip.watched(holding(now), ticks) == later
-    invariant every earlier in 1..=ticks { not has_worked_after(earlier, :back, now) }
+    invariant every earlier in 1..=ticks { not has_worked_after(earlier, aim, now) }
 
     later.tick()
-    prove is_one_back(now, later) == has_worked_after(ticks + 1, :back, now)
-    if is_one_back(now, later) { return true }
+    prove has_worked(aim, now, later) == has_worked_after(ticks + 1, aim, now)
+    if has_worked(aim, now, later) { return true }
   }
 
   false
