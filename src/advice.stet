@@ -146,13 +146,13 @@ spec fn is_true_of(advice: Advice, crossing: Crossing) -> Bool {
 pub fn advise(crossing: Crossing) -> Advice {
   claim is_true_of(result, crossing)
 
-  // She's always told to hold where that would work.
-  claim if is_seen_in_shallows(crossing) and holding.would_bring_one(:into_water, crossing) {
-    result == :draw_them_in
+  // She's always told to hold where that would work, and otherwise what to do instead.
+  claim if is_seen_in_shallows(crossing) {
+    result == if holding.would_bring_one(:into_water, crossing) { :draw_them_in } else { :go_back }
   }
 
-  claim if has_gap_behind(crossing) and holding.would_bring_one(:back, crossing) {
-    result == :close_gap
+  claim if has_gap_behind(crossing) {
+    result == if holding.would_bring_one(:back, crossing) { :close_gap } else { :leave_them }
   }
 
   cow = crossing.cow()
