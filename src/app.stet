@@ -1,4 +1,5 @@
 // The state of the game. This module knows nothing about the screen.
+import ./advice { Advice }
 import ./crossing { Crossing }
 import ./heading { Arrow }
 import ./herd
@@ -15,25 +16,33 @@ pub type App {
   pub readonly mode: Mode,
   // The try that's being played.
   pub readonly crossing: Crossing,
+  // The advice can take 100 ticks to work out, which is too slow to do for each key that's pressed.
+  pub readonly advice: Advice,
   // The river's card is shown, and the game waits, for as long as the herd is arriving.
   pub readonly is_arriving: Bool = false,
   // The help is shown for as long as the game is paused.
   pub is_paused: Bool = false,
 }
+  claim if advice_for(@crossing) returns fresh { @advice == fresh }
   claim if @mode is :migration(journey) {
     herd.is_same_herd(journey.arrival.animals, @crossing.animals) and journey.seed == @seed
   }
   // The last card is only ever over a crossing that has ended.
   claim if @mode is :migration(journey) and journey.has_ended() { @crossing.is_settled() }
 
+// The advice doesn't go by her heading, so it's still right after a key has changed that.
+fn advice_for(crossing: Crossing) -> Advice { advice.advise(crossing.held()) }
+
 fn at_stage(stage: Stage, seed: u32) -> App {
-  App { seed, mode: :practice(stage), crossing: Crossing.new(river.route[stage], seed) }
+  crossing = Crossing.new(river.route[stage], seed)
+  App { seed, mode: :practice(stage), advice: advice_for(crossing), crossing }
 }
 
 fn migrating(take journey: Migration) -> App {
   proved require not journey.has_ended()
 
-  App { seed: journey.seed, crossing: journey.arrival, mode: :migration(journey) }
+  crossing = journey.arrival
+  App { seed: journey.seed, advice: advice_for(crossing), crossing, mode: :migration(journey) }
 }
 
 pub fn App.new(seed: u32) -> App { App { ..migrating(Migration.new(seed)), is_paused: true } }
@@ -60,6 +69,7 @@ pub fn App.tick(edit self) {
   claim @mode == old @mode
 
   @crossing.tick()
+  @advice = advice_for(@crossing)
 }
 
 // The help, a river's opening card, the result or the last card.
@@ -72,7 +82,7 @@ spec fn App.shows_card(self) -> Bool {
 
 pub fn App.skip(edit self) {
   // It's the same try at the same river, and the migration is as it was.
-  claim self == App { ..old self, crossing: @crossing }
+  claim self == App { ..old self, crossing: @crossing, advice: @advice }
   claim if (old self).shows_card() or skip.never_ends(old @crossing) {
     self == old self
   } else {
@@ -80,7 +90,9 @@ pub fn App.skip(edit self) {
   }
 
   if @is_paused or @is_arriving { return }
-  if skip.to_result(@crossing) is some(ended) { @crossing = ended }
+  ended = skip.to_result(@crossing) else return
+  @advice = advice_for(ended)
+  @crossing = ended
 }
 
 pub fn App.retry(edit self) {

@@ -161,6 +161,9 @@ pub fn Crossing.hold(edit self) {
   @heading = Heading {}
 }
 
+// The same crossing, but with the old cow holding her place.
+pub fn Crossing.held(self) -> Crossing { Crossing { ..self, heading: Heading {} } }
+
 // The herd gathers by the old cow while she's on the bank, and then where she went in.
 fn Crossing.rally(self) -> Along {
   if @cow().state != :waiting and @trail.entry() is some(entry) { entry } else { @cow().place.x }

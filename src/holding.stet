@@ -10,12 +10,6 @@ const patience = 100
 // Where holding is meant to bring a follower.
 pub type Aim = into_water | back
 
-fn holding(crossing: Crossing) -> Crossing {
-  var held = crossing
-  held.hold()
-  held
-}
-
 // The one at `index` hesitates behind her. By `later` it has stopped, and has strength left and is
 // still short of the last 4m.
 spec fn is_brought_back(index: Size, now: Crossing, later: Crossing) -> Bool {
@@ -45,7 +39,7 @@ spec fn is_brought(aim: Aim, index: Size, now: Crossing, later: Crossing) -> Boo
 }
 
 spec fn has_worked_after(ticks: Int, aim: Aim, now: Crossing) -> Bool {
-  skip.watched(holding(now), ticks) is some(later)
+  skip.watched(now.held(), ticks) is some(later)
     and any index in 0..now.animals.size { is_brought(aim, index, now, later) }
 }
 
@@ -76,9 +70,9 @@ fn has_worked(aim: Aim, now: Crossing, later: Crossing) -> Bool {
 pub fn brings_one(aim: Aim, now: Crossing) -> Bool {
   claim result == would_bring_one(aim, now)
 
-  var later = holding(now)
+  var later = now.held()
   for ticks in 0..patience {
-    invariant skip.watched(holding(now), ticks) == later
+    invariant skip.watched(now.held(), ticks) == later
     invariant every earlier in 1..=ticks { not has_worked_after(earlier, aim, now) }
 
     later.tick()

@@ -95,7 +95,7 @@ fn status_line(crossing: Crossing) {
 }
 
 fn advice_line(app: App) {
-  tip = advice.advise(app.crossing)
+  tip = app.advice
   words: Text = match app.mode {
     :migration(journey) if tip is :over => advice.what_comes_next(journey, app.crossing.animals)
     else => tip.words

@@ -632,3 +632,15 @@ test "where the boldest will follow, she's told to hold in the shallows until th
   player.press("wf")
   expect player.shows("Adults 82 1 0 Calves 13 3 0")
 }
+
+test "the line under the river is up to date after every key and every tick" {
+  var player = Player.new(App.practice(2, 7))
+  moves = [("a", 57), (" ", 100), ("w", 80), ("s", 5), (" ", 15), ("wf", 2), ("r", 30), ("n", 2)]
+  for (keys, ticks) in moves {
+    player.press(keys)
+    for _ in 0..ticks {
+      expect player.advice() == advice.advise(player.app.crossing).words
+      player.wait(1)
+    }
+  }
+}
