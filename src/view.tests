@@ -644,3 +644,22 @@ test "the line under the river is up to date after every key and every tick" {
     }
   }
 }
+
+test "with Caps Lock on, she can be steered over the river, and the other letters work too" {
+  var small = Player.new(App.practice(2, 7)), capital = Player.new(App.practice(2, 7))
+  small.play(mara_moves)
+  capital.play([("A", 57), (" ", 100), ("W", 15), (" ", 30)])
+  expect capital.app.crossing.cow() == small.app.crossing.cow()
+  small.press("wf")
+  capital.press("WF")
+  expect capital.shows("Adults 82 1 0 Calves 13 3 0") and capital.app == small.app
+
+  capital.press("RSD")
+  expect capital.shows("100 waiting") and capital.shows("@ ↘")
+  capital.press("P")
+  expect capital.shows("Press Enter to play.")
+  capital.press("PN")
+  expect capital.shows("Sand River") and not capital.shows("Press Enter to play.")
+  capital.press("Q")
+  expect capital.session.has_quit()
+}
