@@ -663,3 +663,32 @@ test "with Caps Lock on, she can be steered over the river, and the other letter
   capital.press("Q")
   expect capital.session.has_quit()
 }
+
+// A game at each kind of screen: the help, a crossing, its result, a river's card and the last
+// card.
+fn every_screen() -> List<App> {
+  var player = Player.new(App.new(7))
+  player.play(sand_moves)
+  var apps: List<App> = [App.new(7), App.practice(1, 7), player.app]
+  for keys in ["wf", "n", "\rwfn"] {
+    player.press(keys)
+    apps.push(player.app)
+  }
+
+  expect player.shows("The migration ended")
+  apps
+}
+
+test "on every screen, and in a window that's too small, a capital does what its small letter does" {
+  for app in every_screen() {
+    for size in [(80, 24), (79, 24)] {
+      for letter in "abcdefghijklmnopqrstuvwxyz".chars {
+        var small = Player.at_start(size, app), capital = Player.at_start(size, app)
+        small.press("{letter}")
+        capital.press("{letter.upper_ascii()}")
+        expect capital.session.has_quit() == small.session.has_quit()
+        expect capital.screen() == small.screen() and capital.app == small.app
+      }
+    }
+  }
+}
