@@ -34,6 +34,8 @@ It needs a UTF-8 terminal of at least 80 by 24. It's best in color, but respects
 | n | After the result, go on. On the last card, start the next herd. In practice, skip this river |
 | q | Quit |
 
+A capital letter does just what its small letter does.
+
 Walk well upstream of the ramp, let the herd bunch, and plunge. Wait in the shallows for the
 boldest, and then lead them over without leaving them behind or letting them pass you. The line
 under the river says what to do next.

@@ -17,14 +17,19 @@ table keys_for(arrow: Arrow) -> [Key; 2] {
   :right => [:right, :char('d')]
 }
 
+// A letter counts whether it's small or a capital, so that Caps Lock makes no difference.
+fn is_pressed(key: Key) -> Bool {
+  ui.is_pressed(key) or (key is :char(letter) and ui.is_pressed(:char(letter.upper_ascii())))
+}
+
 // The scene has a line of status above it, and lines of advice and keys below.
 const screen_rows = scene.rows + 3
 const gauge_cells = 8
 
 // This runs again after every key or timer, so change the state only inside a handler, such as
-// `if ui.is_pressed(…)` or `if ui.every(…)`.
+// `if is_pressed(…)` or `if ui.every(…)`.
 pub fn show(edit app: App) {
-  if ui.is_pressed(:char('q')) { ui.quit() }
+  if is_pressed(:char('q')) { ui.quit() }
   ui.with_size((columns, rows) => {
     if columns < scene.columns or rows < screen_rows {
       ui.text(
@@ -35,18 +40,18 @@ pub fn show(edit app: App) {
 
     margins = ((columns - scene.columns) / 2, (rows - screen_rows) / 2)
     ui.column(padding: margins, () => draw(app))
-    if ui.is_pressed(:char('r')) { app.retry() }
-    if ui.is_pressed(:char('n')) { app.move_on() }
-    if ui.is_pressed(:char('f')) { app.skip() }
+    if is_pressed(:char('r')) { app.retry() }
+    if is_pressed(:char('n')) { app.move_on() }
+    if is_pressed(:char('f')) { app.skip() }
     if not app.is_paused {
       if not app.is_arriving {
         play(edit app)
-      } else if ui.is_pressed(:enter) or ui.is_pressed(:char(' ')) {
+      } else if is_pressed(:enter) or is_pressed(:char(' ')) {
         app.begin()
       }
 
-      if ui.is_pressed(:char('p')) or ui.is_pressed(:char('?')) { app.is_paused = true }
-    } else if [Key.enter, :char(' '), :char('p'), :char('?')].any(key => ui.is_pressed(key)) {
+      if is_pressed(:char('p')) or is_pressed(:char('?')) { app.is_paused = true }
+    } else if [Key.enter, :char(' '), :char('p'), :char('?')].any(key => is_pressed(key)) {
       app.is_paused = false
     }
   })
@@ -122,10 +127,10 @@ fn keys_line(app: App) {
 fn play(edit app: App) {
   for arrow in Arrow.all {
     for key in keys_for(arrow) {
-      if ui.is_pressed(key) { app.steer(arrow) }
+      if is_pressed(key) { app.steer(arrow) }
     }
   }
 
-  if ui.is_pressed(:char(' ')) { app.hold() }
+  if is_pressed(:char(' ')) { app.hold() }
   if ui.every("tick", river.tick) { app.tick() }
 }
