@@ -1,11 +1,9 @@
 # Notes
 
 ## Open question
-What should `f` do when watching would never bring a result? That's so when the old cow is on the
-near bank and isn't headed for the water, or is swimming back and would get there. Sending her in
-would break rule 2, and showing a result while she could still plunge would break rule 4. So for now
-`f` does nothing then, and no time passes. It could instead skip until the river is empty, but that
-would cost me the chance to plunge again for those still swimming.
+At a gap, when does the one that's brought back need to have strength left: now, or as it stops
+hesitating? I took it to be then, since a spent swimmer can't climb the ramp, and waiting for it
+doesn't help. So if the only one to stop hesitating would be spent by then, she's told not to wait.
 
 ## Rules that must always hold
 1. The waiting, swimming, landed and swept away always add up to the whole herd.
@@ -76,6 +74,7 @@ would cost me the chance to plunge again for those still swimming.
 - A crossing is over when the old cow has landed or washed up, and nobody is swimming.
 - The result gives each calf's distance below the ramp where it washed up, wherever it's jostled later.
 - The rating counts calves at the ramp: three stars for all, two for three quarters, one for a third.
+- `r` and `n` work while the help is open, just where they would without it, and then close it.
 - Nothing is saved.
 - The game pauses while the window is smaller than 80 by 24.
 
@@ -85,8 +84,8 @@ would cost me the chance to plunge again for those still swimming.
 - It stops at the very moment that the result comes up. The game then runs on behind the card, as it
   does after watching.
 - The time that's skipped counts as time passed in that try.
-- `f` does nothing while the game is paused, while any card is showing, or if the old cow would be
-  left standing on the near bank.
+- `f` does nothing while the game is paused, while any card is showing, or if watching would never
+  bring a result, because the old cow would be left standing on the near bank.
 - Once she has landed or washed up, and others still swim, the line under the river reads "It's up to
   the herd now. Press f to skip to the result." While she's on the bank it doesn't mention `f`.
 - Both forms of the help mention `f`, and fit 80 by 24.

@@ -98,17 +98,20 @@ tested.
 - **The advice.** What's proved is when each piece of advice can appear, and not that it saves calves:
   - Gather or start the herd: no follower is swimming, and one on the bank needs no example but hers.
     That the herd is bunched when she's told to plunge is only tested.
-  - Hold in the shallows: she's alone in the first 5m, someone on the bank needs no example but hers,
-    and someone there sees enough to dare. She's then told to hold exactly when holding would bring a
-    follower into the water within 10 seconds. Otherwise she's told to swim back.
-  - Hold at a gap: someone behind her hesitates, and nobody level or ahead has outrun its line. She's
-    then told to hold exactly when holding would bring one of those behind her back within 10 seconds,
-    with strength left and short of the last 4m. Otherwise she's told not to wait.
+  - Hold in the shallows: she's alone in the first 5m with strength left, someone on the bank needs no
+    example but hers, and someone there sees enough to dare. She's then told to hold exactly when
+    holding would bring a follower into the water within 10 seconds. Otherwise she's told to swim back.
+  - Hold at a gap: she has strength left, and of the swimmers that have too, one behind her hesitates
+    and none level or ahead hesitates past the end of its line. She's then told to hold exactly when,
+    within 10 seconds of holding, one of those now hesitating behind her would stop, with strength
+    left and short of the last 4m. Otherwise she's told not to wait.
   - Swim on: someone level with her or ahead hesitates.
   - Lead on: nobody with strength left hesitates.
   - On the bank while others swim, she's told that it's up to the herd if each is within 4m of the far
     bank, or keeps a line that goes that far. Otherwise she's told to plunge.
   - Press `f`: she has landed or washed up, and others still swim.
+
+  The advice that's saved for the screen is always that for the herd as it is now.
 - **Skipping.** A skip leaves the crossing exactly as watching with no more keys would have, at the
   first moment that there's a result, and changes nothing else. It does nothing while the help or a
   card is up, or if watching would never bring a result. It can't hang the game. That it takes under a
@@ -144,7 +147,10 @@ of tries overflows. The libraries that it uses, such as those for the terminal, 
 - How the herd gathers, keeps to its lines and hesitates behind a gap.
 - That a second plunge leaves a safe column to cross, and saves calves after a false start. Each
   animal's fate in three crossings with one plunge is compared with a recording.
+- That holding for three seconds at a gap saves more calves than swimming on, for eight herds at the
+  Mara. That, under random steering, no words tell her to hold in the water unless that would work.
+- That keys are answered at once while the advice looks ahead.
 - The screen. The water, the animals, the lines, who hesitates and the ramp are read back cell by cell,
   and the result card and the migration's last card word for word, for generated mixes of fates. The
   tallest last cards fit 80 by 24.
-- The keys, pausing, the rivers' opening cards, the status line, `--seed`, `--river` and practice.
+- The keys, small and capital, pausing, the rivers' opening cards, the status line, `--seed`, `--river` and practice.

@@ -692,3 +692,11 @@ test "on every screen, and in a window that's too small, a capital does what its
     }
   }
 }
+
+test "r and n work while the help is open" {
+  var player = Player.new(App.practice(0, 7))
+  player.wait(5)
+  (keys, stream) = each(("pr", river.sand), ("pn", river.grumeti))
+  player.press(keys)
+  expect player.app.crossing == Crossing.new(stream, 7) and not player.shows("Press Enter to play.")
+}
