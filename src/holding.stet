@@ -73,6 +73,8 @@ pub fn brings_one(aim: Aim, now: Crossing) -> Bool {
   var later = now.held()
   for ticks in 0..patience {
     invariant skip.watched(now.held(), ticks) == later
+
+    // So if the loop runs out, holding has worked at none of the ticks.
     invariant every earlier in 1..=ticks { not has_worked_after(earlier, aim, now) }
 
     later.tick()
