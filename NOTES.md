@@ -1,10 +1,5 @@
 # Notes
 
-## Open question
-At a gap, when does the one that's brought back need to have strength left: now, or as it stops
-hesitating? I took it to be then, since a spent swimmer can't climb the ramp, and waiting for it
-doesn't help. So if the only one to stop hesitating would be spent by then, she's told not to wait.
-
 ## Rules that must always hold
 1. The waiting, swimming, landed and swept away always add up to the whole herd.
 2. An animal enters the water only when enough of the neighbors that it can see have gone to meet
@@ -17,21 +12,19 @@ doesn't help. So if the only one to stop hesitating would be spent by then, she'
 5. How I lead matters: a dense, slanting column gets calves across that a thin or broken one loses.
 6. Once the old cow is out of the river for good, the crossing comes to an end.
 7. During a crossing only the river's current changes: never the ramp, or how far an animal sees.
-8. What the advice says of the herd is true, and she's only told to wait where that can help.
-9. A swimmer never changes lines, or has its line wiped out, unless the old cow is swimming within
-   its sight and is at least as far across as it is.
+8. What the advice says of the herd is true, and she's only told to wait where that can help. In the
+   water, she's told to hold for others exactly when she's seen in the shallows or is at a gap, and
+   holding her place from that moment would bring one of them in, or back, within 10 seconds.
+9. No part of a line ever moves or is wiped out once it has been laid. A swimmer never changes lines
+   unless the old cow is swimming within its sight and is at least as far across as it is.
 10. In a migration, every animal that set out or was born is counted exactly once: still with the
     herd, or dropped out at one river. Nobody but the old cow goes on without reaching the ramp.
 11. A try that I abandon changes nothing but the count of tries.
-12. Rules 1 to 9 hold in every crossing. For the same herd number and keys, the migration's first
-    river gives every animal the same fate as practice at the Sand River does.
+12. For the same herd number and keys, the migration's first river gives every animal the same fate
+    as practice at the Sand River does.
 13. Skipping gives every animal the same fate as watching would have, and the rest of the migration
-    goes the same way.
-14. `f` never takes me past a result, or on to another river.
-15. No part of a line ever moves once it has been laid, whoever can see the old cow.
-16. In the water, she's only told to hold for others when holding would bring one of them in, or
-    back, within 10 seconds.
-17. At a gap, or seen in the shallows, she's always told to hold if it would do that.
+    goes the same way. It stops at the very moment that the result comes up, so it never takes me past
+    a result, or on to another river.
 
 ## Other rules
 - An animal sees everything within a fixed distance, which is shorter at the Grumeti. Bodies don't
@@ -52,18 +45,6 @@ doesn't help. So if the only one to stop hesitating would be spent by then, she'
   last 4m. An adult that hesitates is drawn as `?`, but a calf is always `o`.
 - Her latest line is drawn as `:`, and so is each older one for as long as any swimmer keeps it.
 - Swimmers shelter each other, and close each other's gaps, whichever lines they keep.
-- On the bank, while others swim, she's told "It's up to the herd now." if each of them is in the last
-  4m or keeps a line that goes that far, even if a gap has cut it off. Otherwise she's told to plunge.
-- She's seen in the shallows if she's swimming alone, less than 5m out, while one on the bank needs no
-  example but hers and one there sees enough to dare. She's then told to hold if holding her place from
-  that moment would bring a follower into the water within 10 seconds, and otherwise to swim back.
-- The advice to swim back always reads "Nobody is following. Swim back (↓) to the herd."
-- In the water, there's a gap if any swimmer behind her with strength left hesitates, including one
-  that has come to the end of an older line, unless another has outrun its line and is level or ahead.
-- At a gap the advice is "A gap! Those behind it hesitate (?) and drift. Hold (space) for them." if
-  holding her place from that moment would bring back one of those now hesitating behind her within
-  10 seconds. That one has to stop hesitating while it has strength left and is short of the last 4m.
-  Otherwise it's "Don't wait for those adrift (?). Make for the ramp (^)."
 - Swimming is tiring, and more so in fast water or against it. A spent animal can't climb the ramp,
   and washes up below it. Nobody drowns: whoever reaches the downstream edge washes up at once, on
   the far bank.
@@ -72,22 +53,34 @@ doesn't help. So if the only one to stop hesitating would be spent by then, she'
 - Only the old cow can return to the near bank. She gets no strength back there.
 - The river rises slowly from the start of a crossing, up to a limit.
 - A crossing is over when the old cow has landed or washed up, and nobody is swimming.
+- The game runs on behind the result and the last card.
 - The result gives each calf's distance below the ramp where it washed up, wherever it's jostled later.
 - The rating counts calves at the ramp: three stars for all, two for three quarters, one for a third.
 - `r` and `n` work while the help is open, just where they would without it, and then close it.
 - Nothing is saved.
 - The game pauses while the window is smaller than 80 by 24.
 
+### The advice
+- She's seen in the shallows if she's swimming alone, less than 5m out, while the sight of her alone
+  would be enough for one on the bank, and one there sees enough to dare. If holding wouldn't bring a
+  follower in, she's told "Nobody is following. Swim back (↓) to the herd."
+- She's at a gap if she's in the water and any swimmer behind her with strength left hesitates, even at
+  the end of an older line, unless another has outrun its line and is level with her or ahead.
+- Holding at a gap brings one back if it's hesitating behind her now, and stops while it's short of the
+  last 4m. It must have strength left as it stops hesitating, and not just now.
+- If holding would bring one back, the advice is "A gap! Those behind it hesitate (?) and drift. Hold
+  (space) for them." Otherwise it's "Don't wait for those adrift (?). Make for the ramp (^)."
+- On the bank, while others swim, she's told "It's up to the herd now." if each of them is in the last
+  4m or keeps a line that goes that far, even if a gap has cut it off. Otherwise she's told to plunge.
+- Only once she has landed or washed up, and others still swim, does it read "It's up to the herd now.
+  Press f to skip to the result."
+
 ### Skipping
 - `f` plays the crossing out as if I'd pressed nothing more, and shows the result within a second, in
   practice too. The old cow needn't be out: she carries on as she's headed, or goes on holding her place.
-- It stops at the very moment that the result comes up. The game then runs on behind the card, as it
-  does after watching.
 - The time that's skipped counts as time passed in that try.
 - `f` does nothing while the game is paused, while any card is showing, or if watching would never
   bring a result, because the old cow would be left standing on the near bank.
-- Once she has landed or washed up, and others still swim, the line under the river reads "It's up to
-  the herd now. Press f to skip to the result." While she's on the bank it doesn't mention `f`.
 - Both forms of the help mention `f`, and fit 80 by 24.
 
 ### The migration
