@@ -1,4 +1,5 @@
 // A Session runs the view with no terminal.
+import extra/tui { Frame, Run }
 import ./herd
 
 type Player { app: App, session: ui.Session }
@@ -16,9 +17,11 @@ fn Player.new(take app: App = App.new(1)) -> Player {
   player
 }
 
-fn Player.screen(edit self) -> Text {
-  @session.render((edit provider) => with ui.View = edit provider { show(edit @app) }).text()
+fn Player.frame(edit self) -> Frame {
+  @session.render((edit provider) => with ui.View = edit provider { show(edit @app) })
 }
+
+fn Player.screen(edit self) -> Text { @frame().text() }
 
 fn Player.wait(edit self, ticks: Int) {
   for _ in 0..ticks {
@@ -699,4 +702,122 @@ test "r and n work while the help is open" {
   (keys, stream) = each(("pr", river.sand), ("pn", river.grumeti))
   player.press(keys)
   expect player.app.crossing == Crossing.new(stream, 7) and not player.shows("Press Enter to play.")
+}
+
+test "each piece of advice in a whole crossing comes at its time, and in these words" {
+  var player = Player.new(App.practice(2, 7)), first_shown = Map<Text, Int>()
+  for (key, ticks) in [("\x1b[D", 57), (" ", 100), ("\x1b[A", 15), (" ", 704)] {
+    player.press(key)
+    for _ in 0..ticks {
+      expect not player.shows("reached the ramp")
+      _ = first_shown.get_or_insert(player.advice(), player.app.crossing.ticks)
+      player.wait(1)
+    }
+  }
+
+  for (tick, words) in [
+    (0, "The current runs to the right, so walk the herd well upstream of the ramp (←)."),
+    (47, "Hold (space) while they bunch up. Not too long: the river is rising."),
+    (137, "They're bunched, and nobody wants to go first. Plunge (↑)!"),
+    (201, "Those ahead of you have nobody to follow. Swim on (↑)!"),
+    (644, "Nobody is left who would follow you. Cross over (↑) to finish."),
+    (677, "The old cow is spent, and the river has her."),
+  ] {
+    expect first_shown.get(words) == tick
+  }
+
+  expect player.app.crossing.ticks == 876
+  expect ["Old cow 0 1 0", "Adults 18", "Calves 0"].all(row => player.shows(row))
+}
+
+const dont_wait = "Don't wait for those adrift (?). Make for the ramp (^)."
+
+// Holds her place until one of those now hesitating behind her stops, short of the last 4m. Returns
+// how many ticks that took, and the strength that it had before and after.
+fn first_to_stop_hesitating(now: Crossing) -> (Int, Int, Int) {
+  var later = now.held()
+  for ticks in 1..200 {
+    later.tick()
+    for index, before in now.animals {
+      after = later.animals[index]
+      was_adrift = now.is_hesitating(before) and before.place.y < now.cow().place.y
+      if was_adrift and not later.is_hesitating(after) and after.place.y < 20_000 {
+        return (ticks, before.stamina, after.stamina)
+      }
+    }
+  }
+
+  panic("none of them stopped")
+}
+
+test "she's told to hold at a gap if that would take exactly 10 seconds, but not a tick more" {
+  var player = Player.new(App.practice(2, 7))
+  player.play([("a", 70), (" ", 50), ("w", 140)])
+  expect first_to_stop_hesitating(player.app.crossing).0 == 101 and player.advice() == dont_wait
+  player.wait(1)
+  expect first_to_stop_hesitating(player.app.crossing).0 == 100 and player.advice() == hold_at_gap
+}
+
+test "she's told not to wait for one that would be spent by the time it stopped hesitating" {
+  var player = Player.new(App.practice(2, 7))
+  player.play([("a", 80), (" ", 100), ("w", 15), (" ", 100), ("w", 63)])
+  (ticks, strength_now, strength_then) = first_to_stop_hesitating(player.app.crossing)
+  expect ticks == 61 and strength_now > 0 and strength_then == 0
+  expect player.app.crossing.ticks == 358 and player.advice() == dont_wait
+}
+
+test "n goes on from a result that's under the help, and closes the help" {
+  var player = Player.new(App.new(7))
+  player.play(sand_moves)
+  player.press("wfp")
+  expect player.shows("Press Enter to play.")
+  player.press("n")
+  expect player.shows("The old cow arrives with 86 adults and 12 calves.")
+  expect not player.shows("Press Enter to play.")
+}
+
+test "the help opens over the last card, and after the largest herd number comes herd 0" {
+  var player = Player.new(App.new(u32.max_value()))
+  player.press("wfpn")
+  expect player.shows("The migration ended at the Sand River. No adult reached the ramp.")
+  expect not player.shows("Press Enter to play.")
+  card = player.screen()
+  player.press("p")
+  expect player.shows("Press Enter to play.") and not player.shows("The migration ended")
+  player.press("\r")
+  expect player.screen() == card
+  player.press("n")
+  expect player.app == Player.new(App.new(0)).app and player.shows("river 1 of 3 herd 0")
+}
+
+test "in practice, the largest herd number just fits, and after it comes herd 0" {
+  var player = Player.new(App.practice(2, u32.max_value()))
+  expect player.screen().lines()[23]
+    == "arrows steer  space hold  p help  r retry  n next river  q quit  herd 4294967295"
+  player.press("n")
+  expect player.app == Player.new(App.practice(0, 0)).app
+  expect player.shows("Sand River") and player.shows("n next river q quit herd 0")
+}
+
+test "in a larger window, the game is drawn just the same, in the middle" {
+  var small = Player.new(App.practice(2, 7)), large = Player.new(App.practice(2, 7))
+  large.session.resize((101, 31))
+  rows = large.screen().lines().map(row => Text(row))
+  expect rows[3..27] == small.screen().lines().map(row => "{" ".repeat(10)}{row}")
+  expect rows[..3].all(row => row.is_blank()) and rows[27..].all(row => row.is_blank())
+}
+
+// The style of the run of text that has these words in it.
+fn Player.style_of(edit self, words: Str) -> Style {
+  runs: List<Run> = @frame().runs().flat_map(row => row)
+  runs.first_where(run => run.text.contains(words))?.style else panic("that isn't on the screen")
+}
+
+test "urgent advice is bold and yellow, and other advice is plain" {
+  var player = Player.new(App.practice(2, 7))
+  player.session.resize((101, 31))
+  expect player.style_of("The current runs to the right, so walk the herd") == Style {}
+  player.play([("w", 10)])
+  expect player.style_of("Hold (space) in the shallows until the boldest follow you.")
+    == Style { color: :yellow, bold: true }
 }
