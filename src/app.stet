@@ -1,4 +1,4 @@
-// The state of the game. This module knows nothing about the screen.
+// The state of the game, which screen it's on, and what works there. It doesn't draw or read keys.
 import ./advice { Advice }
 import ./crossing { Crossing }
 import ./heading { Arrow }
@@ -19,16 +19,53 @@ pub type App {
   // The advice can take 100 ticks to work out, which is too slow to do for each key that's pressed.
   pub readonly advice: Advice,
   // The river's card is shown, and the game waits, for as long as the herd is arriving.
-  pub readonly is_arriving: Bool = false,
+  is_arriving: Bool = false,
   // The help is shown for as long as the game is paused.
-  pub is_paused: Bool = false,
+  is_paused: Bool = false,
 }
   claim if advice_for(@crossing) returns fresh { @advice == fresh }
   claim if @mode is :migration(journey) {
     herd.is_same_herd(journey.arrival.animals, @crossing.animals) and journey.seed == @seed
   }
+  // Practice has no opening cards.
+  claim if @is_arriving { @mode is :migration(_) }
   // The last card is only ever over a crossing that has ended.
   claim if @mode is :migration(journey) and journey.has_ended() { @crossing.is_settled() }
+
+// Each of these but `:river` is a card that's laid over the river.
+pub type Screen = help | opening_card(read Migration) | river | result | last_card(read Migration)
+
+// `:play` is steering, holding and the passing of time.
+pub type Action = play | skip | retry | move_on | close_card
+
+// The help can be opened over any screen, and the game can always be quit.
+table works_on(action: Action, screen: Screen, is_practice: Bool) -> Bool {
+  :play or :retry | :river or :result or :last_card(_) | _    => true
+  :skip           | :river                             | _    => true
+  :move_on        | :river                             | true => true
+  :move_on        | :result or :last_card(_)           | _    => true
+  :close_card     | :help or :opening_card(_)          | _    => true
+  _               | _                                  | _    => false
+}
+
+pub fn App.screen(self) -> Screen {
+  if @is_paused { :help } else { @screen_under_help() }
+}
+
+fn App.screen_under_help(self) -> Screen {
+  match @mode {
+    :migration(journey) if journey.has_ended() => :last_card(journey)
+    _ if @crossing.is_over() => :result
+    :migration(journey) if @is_arriving => :opening_card(journey)
+    else => :river
+  }
+}
+
+pub fn App.allows(self, action: Action) -> Bool {
+  // These two work while the help is open, just where they would without it, and then close it.
+  screen = if action is :retry | :move_on { @screen_under_help() } else { @screen() }
+  works_on(action, screen, is_practice: @mode is :practice(_))
+}
 
 // The advice doesn't go by her heading, so it's still right after a key has changed that.
 fn advice_for(crossing: Crossing) -> Advice { advice.advise(crossing.held()) }
@@ -51,7 +88,12 @@ pub fn App.practice(stage: Stage, seed: u32) -> App {
   App { ..at_stage(stage, seed), is_paused: true }
 }
 
-pub fn App.begin(edit self) { @is_arriving = false }
+pub fn App.toggle_help(edit self) { @is_paused = not @is_paused }
+
+// Closes the help, or else a river's opening card.
+pub fn App.close_card(edit self) {
+  if @is_paused { @is_paused = false } else { @is_arriving = false }
+}
 
 pub fn App.steer(edit self, arrow: Arrow) {
   claim @mode == old @mode
@@ -89,7 +131,7 @@ pub fn App.skip(edit self) {
     skip.is_result_of(@crossing, old @crossing)
   }
 
-  if @is_paused or @is_arriving { return }
+  if not @allows(:skip) { return }
   ended = skip.to_result(@crossing) else return
   @advice = advice_for(ended)
   @crossing = ended
@@ -105,7 +147,7 @@ pub fn App.retry(edit self) {
       and not @is_arriving
   }
 
-  if @is_arriving { return }
+  if not @allows(:retry) { return }
   match @mode {
     :practice(stage) => self = at_stage(stage, @seed)
     :migration(journey) if journey.has_ended() => self = migrating(Migration.new(@seed))
@@ -132,11 +174,12 @@ pub fn App.move_on(edit self) {
     }
   }
 
+  if not @allows(:move_on) { return }
   match @mode {
     :practice(stage) if stage + 1 < river.route.size => self = at_stage(stage + 1, @seed)
     :practice(_) => self = at_stage(0, @seed +% 1)
     :migration(journey) if journey.has_ended() => self = migrating(Migration.new(@seed +% 1))
-    :migration(journey) => if @crossing.is_over() {
+    :migration(journey) => {
       var next = journey
       next.accept(@crossing.animals)
       self = if next.has_ended() {

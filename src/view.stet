@@ -40,20 +40,7 @@ pub fn show(edit app: App) {
 
     margins = ((columns - scene.columns) / 2, (rows - screen_rows) / 2)
     ui.column(padding: margins, () => draw(app))
-    if is_pressed(:char('r')) { app.retry() }
-    if is_pressed(:char('n')) { app.move_on() }
-    if is_pressed(:char('f')) { app.skip() }
-    if not app.is_paused {
-      if not app.is_arriving {
-        play(edit app)
-      } else if is_pressed(:enter) or is_pressed(:char(' ')) {
-        app.begin()
-      }
-
-      if is_pressed(:char('p')) or is_pressed(:char('?')) { app.is_paused = true }
-    } else if [Key.enter, :char(' '), :char('p'), :char('?')].any(key => is_pressed(key)) {
-      app.is_paused = false
-    }
+    read_keys(edit app)
   })
 }
 
@@ -66,14 +53,12 @@ fn draw(app: App) {
   )
   advice_line(app)
   keys_line(app)
-  if app.is_paused {
-    ui.overlay(:center, () => cards.help(is_migration: app.mode is :migration(_)))
-  } else if app.is_arriving and app.mode is :migration(journey) {
-    ui.overlay(:center, () => cards.arrival(journey))
-  } else if app.mode is :migration(journey) and journey.has_ended() {
-    ui.overlay(:center, () => cards.ending(journey))
-  } else if app.crossing.is_over() {
-    ui.overlay(:center, () => cards.result(app.crossing.animals, app.crossing.stream))
+  match app.screen() {
+    :help => ui.overlay(:center, () => cards.help(is_migration: app.mode is :migration(_)))
+    :opening_card(journey) => ui.overlay(:center, () => cards.arrival(journey))
+    :river => {}
+    :result => ui.overlay(:center, () => cards.result(app.crossing.animals, app.crossing.stream))
+    :last_card(journey) => ui.overlay(:center, () => cards.ending(journey))
   }
 }
 
@@ -122,6 +107,16 @@ fn keys_line(app: App) {
   ui.label("arrows steer  space hold  p help  r retry  {rest}  herd {app.seed}", style: Style {
     dim: true,
   })
+}
+
+// `app.works_on` says which of these work on which screen.
+fn read_keys(edit app: App) {
+  if is_pressed(:char('r')) { app.retry() }
+  if is_pressed(:char('n')) { app.move_on() }
+  if is_pressed(:char('f')) { app.skip() }
+  if app.allows(:play) { play(edit app) }
+  if app.allows(:close_card) and (is_pressed(:enter) or is_pressed(:char(' '))) { app.close_card() }
+  if is_pressed(:char('p')) or is_pressed(:char('?')) { app.toggle_help() }
 }
 
 fn play(edit app: App) {
