@@ -1,4 +1,4 @@
-// A line of coaching for whatever is happening now.
+// A few words of coaching for whatever is happening now.
 import ./animal { Animal }
 import ./crossing { Crossing }
 import ./herd
@@ -58,7 +58,7 @@ fn with_column(crossing: Crossing) -> Advice {
   cow = crossing.cow()
   if cow.state is :waiting {
     all_find_ramp = crossing.animals.all(
-      beast => not beast.is_following() or steering.finds_ramp(beast, crossing.trail_of(beast))
+      beast => not beast.is_following() or steering.finds_ramp(beast, crossing.line_of(beast))
     )
     return if all_find_ramp { :watch } else { :rejoin }
   }
@@ -66,7 +66,7 @@ fn with_column(crossing: Crossing) -> Advice {
   adrift = crossing.animals.filter(beast => crossing.is_hesitating(beast) and not beast.is_spent())
   if adrift.is_empty() { return :lead }
   is_overtaken = adrift.any(
-    beast => beast.place.y >= cow.place.y and crossing.trail_of(beast).aim(beast.place.y) is none
+    beast => beast.place.y >= cow.place.y and crossing.line_of(beast).aim(beast.place.y) is none
   )
   has_gap = adrift.any(beast => beast.place.y < cow.place.y)
   if is_overtaken or not has_gap { return :swim_on }
@@ -80,7 +80,7 @@ spec fn needs_her(beast: Animal, crossing: Crossing) -> Bool {
 
 // A swimmer that's short of the last 4m, on a line that ends short of them too.
 spec fn runs_out_of_line(beast: Animal, crossing: Crossing) -> Bool {
-  beast.state == :swimming and beast.place.y < 20_000 and crossing.trail_of(beast).end() < 20_000
+  beast.state == :swimming and beast.place.y < 20_000 and crossing.line_of(beast).end() < 20_000
 }
 
 // She's leading, alone, in the first 5m. One on the bank needs no example but hers, and one there
@@ -109,11 +109,11 @@ spec fn has_gap_behind(crossing: Crossing) -> Bool {
     and not crossing.animals.any(
       beast => needs_her(beast, crossing)
         and beast.place.y >= cow.place.y
-        and beast.place.y >= crossing.trail_of(beast).end()
+        and beast.place.y >= crossing.line_of(beast).end()
     )
 }
 
-// What each line tells the player about the herd and the old cow.
+// What each piece of advice tells the player about the herd and the old cow.
 spec fn is_true_of(advice: Advice, crossing: Crossing) -> Bool {
   animals = crossing.animals
   cow = animals[0]

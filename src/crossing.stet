@@ -6,7 +6,7 @@ import ./herd
 import ./river { Along, Place, River, Speed }
 import ./shelter
 import ./steering
-import ./trail { Trail }
+import ./line { Line }
 
 pub type Crossing {
   pub readonly stream: River,
@@ -14,9 +14,9 @@ pub type Crossing {
   pub readonly animals: List<Animal>,
   pub readonly heading: Heading = Heading {},
   // Her latest line.
-  pub readonly trail: Trail = Trail.new(),
-  // `older_trails[n]` is the line of her nth plunge, so the first is empty, and `trail` comes next.
-  older_trails: List<Trail> = [],
+  pub readonly line: Line = Line.new(),
+  // `older_lines[n]` is the line of her nth plunge, so the first is empty, and `line` comes next.
+  older_lines: List<Line> = [],
   pub readonly ticks: Size = 0,
 }
   claim @animals.size == 1 + @stream.adults + @stream.calves
@@ -30,11 +30,11 @@ pub type Crossing {
   claim @animals[0].is_fearless()
   // Whoever has gone in has the line of a real plunge. So while there's only one, they all keep it.
   claim every beast in @animals {
-    beast.plunge <= @older_trails.size and (beast.state == :waiting or beast.plunge >= 1)
+    beast.plunge <= @older_lines.size and (beast.state == :waiting or beast.plunge >= 1)
   }
   // Her line goes as far as she does, so she never takes a swimmer over only to leave it past the
   // end.
-  claim if @animals[0].state == :swimming { @animals[0].place.y < @trail.end() }
+  claim if @animals[0].state == :swimming { @animals[0].place.y < @line.end() }
   // These bind any method that's added later, as well as `tick`.
   claim every method { @stream.is_same_river(old @stream) }
   claim every method {
@@ -47,8 +47,8 @@ pub type Crossing {
   }
   // No part of a line ever moves once it has been laid, whoever keeps it and wherever she is.
   claim every method {
-    every plunge in 0..=(old @older_trails).size {
-      @trail_from(plunge).keeps_all_of((old self).trail_from(plunge))
+    every plunge in 0..=(old @older_lines).size {
+      @line_from(plunge).keeps_all_of((old self).line_from(plunge))
     }
   }
   // The result never comes too soon: once it's up, nobody's fate changes.
@@ -96,33 +96,32 @@ pub fn Crossing.current_at(self, place: Place) -> Speed {
 }
 
 // The line of her nth plunge.
-spec fn Crossing.trail_from(self, plunge: Int) -> Trail {
-  if 0 <= plunge < @older_trails.size { @older_trails[plunge] } else { @trail }
+spec fn Crossing.line_from(self, plunge: Int) -> Line {
+  if 0 <= plunge < @older_lines.size { @older_lines[plunge] } else { @line }
 }
 
 // The line that a swimmer keeps.
-pub fn Crossing.trail_of(self, beast: Animal) -> read Trail {
-  if beast.plunge < @older_trails.size { @older_trails[beast.plunge] } else { @trail }
+pub fn Crossing.line_of(self, beast: Animal) -> read Line {
+  if beast.plunge < @older_lines.size { @older_lines[beast.plunge] } else { @line }
 }
 
 // Her latest line, and each older one for as long as a swimmer keeps it.
-pub fn Crossing.trails_in_use(self) -> List<Trail> {
-  claim result.has(@trail)
+pub fn Crossing.lines_in_use(self) -> List<Line> {
+  claim result.has(@line)
   claim every beast in @animals {
-    if beast.state == :swimming { result.has(@trail_of(beast)) }
+    if beast.state == :swimming { result.has(@line_of(beast)) }
   }
 
-  claim every trail in result {
-    trail == @trail
-      or any beast in @animals { beast.state == :swimming and @trail_of(beast) == trail }
+  claim every line in result {
+    line == @line or any beast in @animals { beast.state == :swimming and @line_of(beast) == line }
   }
 
-  var trails: List<Trail> = [@trail]
+  var lines: List<Line> = [@line]
   for beast in @animals {
-    if beast.state is :swimming { trails.push_unique(@trail_of(beast)) }
+    if beast.state is :swimming { lines.push_unique(@line_of(beast)) }
   }
 
-  trails
+  lines
 }
 
 // A follower hesitates when it has no line to keep: it's ahead of its own, or cut off by a gap.
@@ -132,10 +131,10 @@ pub fn Crossing.is_hesitating(self, beast: Animal) -> Bool {
       == (beast.kind != :old_cow
         and beast.state == :swimming
         and beast.place.y < 20_000
-        and (beast.place.y >= @trail_of(beast).end() or beast.resolve == 0))
+        and (beast.place.y >= @line_of(beast).end() or beast.resolve == 0))
   }
 
-  beast.is_following() and steering.line_for(beast, @trail_of(beast), @stream) is none
+  beast.is_following() and steering.aim_for(beast, @line_of(beast), @stream) is none
 }
 
 // Whoever is still waiting by then has nobody left to follow.
@@ -166,7 +165,7 @@ pub fn Crossing.held(self) -> Crossing { Crossing { ..self, heading: Heading {} 
 
 // The herd gathers by the old cow while she's on the bank, and then where she went in.
 fn Crossing.rally(self) -> Along {
-  if @cow().state != :waiting and @trail.entry() is some(entry) { entry } else { @cow().place.x }
+  if @cow().state != :waiting and @line.entry() is some(entry) { entry } else { @cow().place.x }
 }
 
 fn Crossing.stride(self, index: Size, current: Speed, dares: Bool) -> Stride {
@@ -188,7 +187,7 @@ fn Crossing.stride(self, index: Size, current: Speed, dares: Bool) -> Stride {
   shove = steering.jostle(@animals, index)
   wish = match beast.state {
     :waiting => steering.bunch(beast, @rally(), shove, is_led: @cow().state == :waiting)
-    :swimming => steering.swim(beast, steering.line_for(beast, @trail_of(beast), @stream), current)
+    :swimming => steering.swim(beast, steering.aim_for(beast, @line_of(beast), @stream), current)
     :landed | :swept => steering.recover(beast, @stream)
   }
 
@@ -223,8 +222,8 @@ spec fn Crossing.is_in_her_reach(self, index: Size) -> Bool {
 // she may add to its end, and otherwise it stays just as she left it.
 spec fn Crossing.leaves_line_alone(self, index: Size, after: Crossing) -> Bool {
   is_swimming = @animals[index].state == :swimming and after.animals[index].state == :swimming
-  (had, has) = (@trail_of(@animals[index]), after.trail_of(after.animals[index]))
-  is_still_hers = @animals[0].state == :swimming and had == @trail and has == after.trail
+  (had, has) = (@line_of(@animals[index]), after.line_of(after.animals[index]))
+  is_still_hers = @animals[0].state == :swimming and had == @line and has == after.line
   if is_swimming and not after.is_in_her_reach(index) {
     has == had or (is_still_hers and has.is_drawn_on_from(had, after.animals[0].place))
   } else {
@@ -333,14 +332,14 @@ pub fn Crossing.tick(edit self) {
 
   // Each plunge starts a new line, and nothing else does.
   claim if (old @animals)[0].state == :waiting and @animals[0].state == :swimming {
-    @older_trails == old @older_trails + [old @trail] and @trail.starts_at(@animals[0].place)
+    @older_lines == old @older_lines + [old @line] and @line.starts_at(@animals[0].place)
   } else {
-    @older_trails == old @older_trails
+    @older_lines == old @older_lines
   }
 
   // Her line grows just when she passes its end, and from where she then is.
   claim if (old @animals)[0].state == :swimming and @animals[0].state == :swimming {
-    @trail.is_drawn_on_from(old @trail, @animals[0].place)
+    @line.is_drawn_on_from(old @line, @animals[0].place)
   }
 
   // A swimmer takes her latest line as it goes in, and after that just when it's in her reach.
@@ -349,7 +348,7 @@ pub fn Crossing.tick(edit self) {
     if beast.state == :swimming {
       beast.plunge
         == if was.state == :waiting or @is_in_her_reach(index) {
-          @older_trails.size
+          @older_lines.size
         } else {
           was.plunge
         }
@@ -380,14 +379,14 @@ pub fn Crossing.tick(edit self) {
   spec is_ending = @cow().is_out() and not @is_settled()
   cow = @next_for(0)
   is_plunge = @cow().state == :waiting and cow.state == :swimming
-  plunges = @older_trails.size + if is_plunge { 1 } else { 0 }
+  plunges = @older_lines.size + if is_plunge { 1 } else { 0 }
   @animals = List.filled_by(@animals.size, index => @next_in_line(index, cow, plunges))
   prove if is_ending { ending.way_to_go(@animals) < ending.way_to_go(before) } by {
     ending.draws_nearer(before, @animals)
   }
 
-  if is_plunge { @older_trails.push(replace(edit @trail, Trail.new())) }
-  if cow.state is :swimming { @trail.record(cow.place) }
+  if is_plunge { @older_lines.push(replace(edit @line, Line.new())) }
+  if cow.state is :swimming { @line.record(cow.place) }
   @ticks += 1
   if @ticks % river.ticks_per_rise == 0 { @stream.rise() }
 }

@@ -108,8 +108,8 @@ test "the water runs freely again where the old cow has been" {
   crossing.steer(:up)
   while not crossing.is_over() { crossing.tick() }
 
-  expect crossing.trail.places().size > 5
-  for place in crossing.trail.places() {
+  expect crossing.line.places().size > 5
+  for place in crossing.line.places() {
     expect crossing.current_at(place) == crossing.stream.open_current(place)
   }
 }
@@ -200,7 +200,7 @@ fn Crossing.ready_at(edit self, index: Size, x: Along) {
 }
 
 // Where the line that this swimmer keeps leaves the near bank.
-fn Crossing.entry_of(self, index: Size) -> Along? { @trail_of(@animals[index]).entry() }
+fn Crossing.entry_of(self, index: Size) -> Along? { @line_of(@animals[index]).entry() }
 
 test "she takes a swimmer over from exactly as far as it sees, but not from behind, and for good" {
   (x, y, entry) = each((29_000, 6000, 60_000), (29_100, 6000, 20_000), (23_000, 5000, 20_000))
@@ -242,7 +242,7 @@ test "through three plunges, each swimmer keeps the line that it went in on, and
   crossing = after_three_plunges()
   expect crossing.tally().swimming == 3
   for (index, x) in [(1, 20_000), (2, 40_000), (0, 60_000)] {
-    expect crossing.trail_of(crossing.animals[index]).places()
+    expect crossing.line_of(crossing.animals[index]).places()
       == [0, 2000, 4000].map(y => Place { x, y })
   }
 

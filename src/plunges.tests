@@ -121,11 +121,11 @@ fn turned_back(stream: River) -> Crossing {
 
 test "if she turns back and then swims on, her line stays, and grows only past its end" {
   var crossing = turned_back(river.mara)
-  laid = crossing.trail.places()
+  laid = crossing.line.places()
   finish(edit crossing, :up)
-  line = crossing.trail.places()
-  expect laid.size == 10 and line.size == 12 and line[..10] == laid
-  expect line[10].x > laid[9].x + 15_000
+  grown = crossing.line.places()
+  expect laid.size == 10 and grown.size == 12 and grown[..10] == laid
+  expect grown[10].x > laid[9].x + 15_000
 }
 
 test "turning back and then swimming on doesn't scatter the column" {
@@ -169,7 +169,7 @@ fn Model.expect_agrees(self, crossing: Crossing) {
   for index, beast in crossing.animals {
     if index == 0 or beast.state != :swimming { continue }
     line = @line_of(index)
-    expect crossing.trail_of(beast).places().map(place => Int(place.x)) == line
+    expect crossing.line_of(beast).places().map(place => Int(place.x)) == line
     is_nearly_over = beast.place.y >= 20_000
     is_adrift = beast.place.y >= 2000 * line.size or beast.resolve == 0
     expect crossing.is_hesitating(beast) == (is_adrift and not is_nearly_over)
@@ -179,7 +179,7 @@ fn Model.expect_agrees(self, crossing: Crossing) {
   }
 
   if not @lines.is_empty() {
-    expect Set.of(crossing.trails_in_use().map(trail => trail.places().map(place => Int(place.x))))
+    expect Set.of(crossing.lines_in_use().map(line => line.places().map(place => Int(place.x))))
       == shown
   }
 

@@ -150,7 +150,7 @@ pub fn paint(edit frame: Frame, crossing: Crossing) {
     }
   }
 
-  for place in crossing.trails_in_use().flat_map(trail => trail.places()) {
+  for place in crossing.lines_in_use().flat_map(line => line.places()) {
     put_on_ground(edit frame, crossing, place, ":", Style { color: :rgb(190, 220, 235) })
   }
 

@@ -83,10 +83,8 @@ test "a hesitating adult and a calf in trouble look as the help says" {
 test "the line that the old cow took is marked in each row of the water" {
   crossing = under_way(River { ..river.mara, adults: 0, calves: 0 }, 300)
   cells = picture(crossing)
-  expect crossing.trail.places().size == 12
-  for place in crossing.trail.places() {
-    expect cells[row_at(place.y)][place.x / 1000].glyph == ':'
-  }
+  expect crossing.line.places().size == 12
+  for place in crossing.line.places() { expect cells[row_at(place.y)][place.x / 1000].glyph == ':' }
 }
 
 // There's a : at each of these places that no animal covers, and nowhere else.
@@ -102,15 +100,15 @@ fn expect_marks(crossing: Crossing, places: [Place]) {
 
 test "after a second plunge both lines show, until the last swimmer on the old one is out" {
   var crossing = plunges.back_from_leading(river.mara)
-  old_line = crossing.trail.places()
+  old_line = crossing.line.places()
   plunges.press(edit crossing, :up, 20)
-  expect old_line.size == 10 and crossing.trail.places().size == 2
+  expect old_line.size == 10 and crossing.line.places().size == 2
   while crossing.animals.any(beast => beast.is_following()) {
-    expect_marks(crossing, old_line + crossing.trail.places())
+    expect_marks(crossing, old_line + crossing.line.places())
     crossing.tick()
   }
 
-  expect_marks(crossing, crossing.trail.places())
+  expect_marks(crossing, crossing.line.places())
 }
 
 test "the first adult to get ahead of her line is drawn as hesitating" {
@@ -119,7 +117,7 @@ test "the first adult to get ahead of her line is drawn as hesitating" {
   while crossing.animals.all(beast => beast.place.y < 2000) { crossing.tick() }
 
   first = crossing.animals.max_by(beast => beast.place.y) else panic("the herd is empty")
-  expect first.kind == :adult and crossing.trail.aim(first.place.y) is none
+  expect first.kind == :adult and crossing.line.aim(first.place.y) is none
   expect picture(crossing)[row_at(first.place.y)][first.place.x / 1000].glyph == '?'
 }
 
@@ -129,7 +127,7 @@ type Pause = Int where 10 <= it <= 50
 
 // The rule as NOTES.md gives it, worded apart from the code.
 fn should_hesitate(beast: Animal, crossing: Crossing) -> Bool {
-  is_ahead_of_line = beast.place.y >= 2000 * crossing.trail_of(beast).places().size
+  is_ahead_of_line = beast.place.y >= 2000 * crossing.line_of(beast).places().size
   beast.state == :swimming and beast.place.y < 20_000 and (is_ahead_of_line or beast.resolve == 0)
 }
 

@@ -3,15 +3,15 @@ import ./animal { Animal, Stride }
 import ./ending
 import ./heading { Heading }
 import ./river { Along, Offset, Place, River, Speed, ramp_margin }
-import ./trail { Trail }
+import ./line { Line }
 
 // A swimmer follows only those that are this close.
 const following_distance = 6000
 
-// Calves keep this far downstream of the trail, in the lee of the adults.
+// Calves keep this far downstream of the line, in the lee of the adults.
 const lee_offset = 2500
 
-// Animals take to the water within this distance of their line.
+// Animals take to the water within this distance of where they aim.
 const gate_reach = 1600
 
 // The last steps down the bank are slippery.
@@ -54,14 +54,15 @@ pub fn lead(cow: Animal, heading: Heading, current: Speed) -> Stride {
   }
 }
 
-fn own_line(beast: Animal, trail_x: Along) -> Offset {
-  if beast.kind is :calf { trail_x + lee_offset } else { trail_x }
+// Where this animal aims, to follow a line that passes through `line_x`.
+fn own_aim(beast: Animal, line_x: Along) -> Offset {
+  if beast.kind is :calf { line_x + lee_offset } else { line_x }
 }
 
 // On the near bank they bunch around `rally`. They keep up with the old cow, but only amble once
 // she has left them.
 pub fn bunch(beast: Animal, rally: Along, shove: Stride, is_led: Bool) -> Stride {
-  aside = own_line(beast, rally) - beast.place.x
+  aside = own_aim(beast, rally) - beast.place.x
   ahead = -balk_distance - beast.place.y
   pace = if is_led { beast.kind.walk } else { beast.kind.walk / 4 }
 
@@ -72,7 +73,7 @@ pub fn bunch(beast: Animal, rally: Along, shove: Stride, is_led: Bool) -> Stride
 
 // One that has made up its mind pushes through to the water at `rally`.
 pub fn plunge(beast: Animal, rally: Along) -> Stride {
-  aside = own_line(beast, rally) - beast.place.x
+  aside = own_aim(beast, rally) - beast.place.x
   if aside.abs() > gate_reach {
     return toward(aside, -balk_distance / 2 - beast.place.y, beast.kind.walk)
   }
@@ -82,9 +83,9 @@ pub fn plunge(beast: Animal, rally: Along) -> Stride {
 
 pub fn can_see_ramp(beast: Animal) -> Bool { beast.place.y >= river.width - last_stretch }
 
-// Whether a swimmer has noticed the ramp, or its trail goes as far as where it will.
-pub fn finds_ramp(beast: Animal, trail: Trail) -> Bool {
-  can_see_ramp(beast) or trail.aim(river.width - last_stretch - 1) is not none
+// Whether a swimmer has noticed the ramp, or its line goes as far as where it will.
+pub fn finds_ramp(beast: Animal, line: Line) -> Bool {
+  can_see_ramp(beast) or line.aim(river.width - last_stretch - 1) is not none
 }
 
 // Resolve passes back down the column from the old cow, or from those who've nearly made it. So
@@ -107,27 +108,27 @@ pub fn next_resolve(beast: Animal, animals: [Animal]) -> Size {
   max(best - 1, 0)
 }
 
-// Returns the line that a swimmer tries to keep, or none if it's cut off or ahead of the trail.
+// Returns where along the river a swimmer aims, or none if it's cut off or ahead of its line.
 // Close to the far bank, it makes for the nearest part of the ramp.
-pub fn line_for(beast: Animal, trail: Trail, stream: River) -> Offset? {
-  line = trail.aim(beast.place.y).map(x => own_line(beast, x))
+pub fn aim_for(beast: Animal, line: Line, stream: River) -> Offset? {
+  aim = line.aim(beast.place.y).map(x => own_aim(beast, x))
   if not can_see_ramp(beast) {
-    return if beast.is_cut_off() { none } else { line }
+    return if beast.is_cut_off() { none } else { aim }
   }
 
-  (line else beast.place.x).clamp(stream.ramp_start + ramp_margin, stream.ramp_end - ramp_margin)
+  (aim else beast.place.x).clamp(stream.ramp_start + ramp_margin, stream.ramp_end - ramp_margin)
 }
 
-// A swimmer leans into the current to keep its line, and crosses with what strength is left. With
-// no line to keep, it turns tail to the water and lets that take it.
-pub fn swim(beast: Animal, line: Offset?, current: Speed) -> Stride {
+// A swimmer leans into the current to hold its aim, and crosses with what strength is left. With
+// nowhere to aim, it turns tail to the water and lets that take it.
+pub fn swim(beast: Animal, aim: Offset?, current: Speed) -> Stride {
   claim result.is_at_most(beast.kind.swim)
 
   if beast.is_spent() { return spent_stride }
   speed = beast.kind.swim
-  aim = line else return Stride { x: speed / 2, y: speed / 2 }
+  x = aim else return Stride { x: speed / 2, y: speed / 2 }
   most_lean = speed * 4 / 5
-  lean = ((aim - beast.place.x) / 18 - current).clamp(-most_lean, most_lean)
+  lean = ((x - beast.place.x) / 18 - current).clamp(-most_lean, most_lean)
   Stride { x: lean, y: (speed * speed - lean * lean).isqrt() }
 }
 

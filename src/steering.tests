@@ -11,10 +11,10 @@ test "resolve comes from a swimmer close ahead, and not from behind or across a 
 }
 
 test "a swimmer leans upstream to keep its line, but one that hesitates goes with the water" {
-  var trail = Trail.new()
-  trail.record(Place { x: 20_000, y: 0 })
-  expect line_for(swimmer(500, 1), trail, river.mara) == 20_000
-  expect line_for(swimmer(500, 0), trail, river.mara) is none
+  var line = Line.new()
+  line.record(Place { x: 20_000, y: 0 })
+  expect aim_for(swimmer(500, 1), line, river.mara) == 20_000
+  expect aim_for(swimmer(500, 0), line, river.mara) is none
   expect swim(swimmer(500, 1), 20_000, 100).x == -100
   expect swim(swimmer(500, 0), none, 100).x > 0
 }
@@ -53,18 +53,18 @@ test "a swimmer hesitates after three seconds behind a gap, until the old cow sw
 }
 
 test "calves keep just downstream of her line, and nobody has a line ahead of her" {
-  var trail = Trail.new()
-  trail.record(Place { x: 20_000, y: 0 })
-  expect line_for(Animal { ..swimmer(500, 1), kind: :calf }, trail, river.mara) == 22_500
-  expect line_for(swimmer(2000, animal.full_resolve), trail, river.mara) is none
+  var line = Line.new()
+  line.record(Place { x: 20_000, y: 0 })
+  expect aim_for(Animal { ..swimmer(500, 1), kind: :calf }, line, river.mara) == 22_500
+  expect aim_for(swimmer(2000, animal.full_resolve), line, river.mara) is none
 }
 
-test "a spent swimmer goes with the water, whatever its line or the player's heading" (
-  line: Offset?,
+test "a spent swimmer goes with the water, whatever its aim or the player's heading" (
+  aim: Offset?,
   heading: Heading,
   current: Speed,
 ) {
   spent = Animal { ..swimmer(8000, 1), stamina: 0 }
-  expect swim(spent, line, current) == spent_stride
+  expect swim(spent, aim, current) == spent_stride
   expect lead(Animal { ..spent, kind: :old_cow }, heading, current) == spent_stride
 }
