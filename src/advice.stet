@@ -54,6 +54,12 @@ fn without_column(crossing: Crossing) -> Advice {
   if holding.brings_one(:into_water, crossing) { :draw_them_in } else { :go_back }
 }
 
+fn is_adrift(beast: Animal, crossing: Crossing) -> Bool {
+  proved require crossing.has_line_for(beast)
+
+  crossing.is_hesitating(beast) and not beast.is_spent()
+}
+
 fn with_column(crossing: Crossing) -> Advice {
   cow = crossing.cow()
   if cow.state is :waiting {
@@ -63,12 +69,14 @@ fn with_column(crossing: Crossing) -> Advice {
     return if all_find_ramp { :watch } else { :rejoin }
   }
 
-  adrift = crossing.animals.filter(beast => crossing.is_hesitating(beast) and not beast.is_spent())
-  if adrift.is_empty() { return :lead }
-  is_overtaken = adrift.any(
-    beast => beast.place.y >= cow.place.y and crossing.line_of(beast).aim(beast.place.y) is none
+  if not crossing.animals.any(beast => is_adrift(beast, crossing)) { return :lead }
+  is_overtaken = crossing.animals.any(
+    beast => beast.place.y >= cow.place.y
+      and is_adrift(beast, crossing)
+      and crossing.line_of(beast).aim(beast.place.y) is none
   )
-  has_gap = adrift.any(beast => beast.place.y < cow.place.y)
+  has_gap =
+    crossing.animals.any(beast => beast.place.y < cow.place.y and is_adrift(beast, crossing))
   if is_overtaken or not has_gap { return :swim_on }
   if holding.brings_one(:back, crossing) { :close_gap } else { :leave_them }
 }

@@ -45,7 +45,7 @@ pub data Animal {
   state: State = :waiting,
   // How many more ticks it will swim with a will, if it finds nobody to follow.
   resolve: Size = full_resolve,
-  // Which of the old cow's plunges started the line that it keeps, counting from 1.
+  // Once it has gone in, which of the crossing's lines it keeps. There's one for each plunge.
   plunge: Size = 0,
   // Where it reached the mud flats. Its `place` won't do for that, since later arrivals jostle it.
   washed_up_at: Along? = none,

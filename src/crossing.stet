@@ -13,10 +13,8 @@ pub type Crossing {
   // The old cow comes first.
   pub readonly animals: List<Animal>,
   pub readonly heading: Heading = Heading {},
-  // Her latest line.
-  pub readonly line: Line = Line.new(),
-  // `older_lines[n]` is the line of her nth plunge, so the first is empty, and `line` comes next.
-  older_lines: List<Line> = [],
+  // One for each of her plunges so far, in order.
+  pub readonly lines: List<Line> = [],
   pub readonly ticks: Size = 0,
 }
   claim @animals.size == 1 + @stream.adults + @stream.calves
@@ -29,12 +27,12 @@ pub type Crossing {
   // Nothing holds her back once she's steered in.
   claim @animals[0].is_fearless()
   // Whoever has gone in has the line of a real plunge. So while there's only one, they all keep it.
-  claim every beast in @animals {
-    beast.plunge <= @older_lines.size and (beast.state == :waiting or beast.plunge >= 1)
-  }
+  claim every beast in @animals { @has_line_for(beast) }
   // Her line goes as far as she does, so she never takes a swimmer over only to leave it past the
   // end.
-  claim if @animals[0].state == :swimming { @animals[0].place.y < @line.end() }
+  claim if @animals[0].state == :swimming {
+    @lines.last() is some(latest) and @animals[0].place.y < latest.end()
+  }
   // These bind any method that's added later, as well as `tick`.
   claim every method { @stream.is_same_river(old @stream) }
   claim every method {
@@ -47,8 +45,8 @@ pub type Crossing {
   }
   // No part of a line ever moves once it has been laid, whoever keeps it and wherever she is.
   claim every method {
-    every plunge in 0..=(old @older_lines).size {
-      @line_from(plunge).keeps_all_of((old self).line_from(plunge))
+    every plunge, laid in old @lines {
+      @line_from(plunge) is some(line) and line.keeps_all_of(laid)
     }
   }
   // The result never comes too soon: once it's up, nobody's fate changes.
@@ -95,37 +93,46 @@ pub fn Crossing.current_at(self, place: Place) -> Speed {
   shelter.current_at(@animals, place, @stream)
 }
 
-// The line of her nth plunge.
-spec fn Crossing.line_from(self, plunge: Int) -> Line {
-  if 0 <= plunge < @older_lines.size { @older_lines[plunge] } else { @line }
+// The line of this plunge, counting from 0, if she has made it.
+spec fn Crossing.line_from(self, plunge: Int) -> Line? {
+  if 0 <= plunge < @lines.size { @lines[plunge] } else { none }
+}
+
+// It's still on the bank, or it has the line of a real plunge. That's so of everyone in `animals`.
+pub spec fn Crossing.has_line_for(self, beast: Animal) -> Bool {
+  beast.state == :waiting or beast.plunge < @lines.size
 }
 
 // The line that a swimmer keeps.
 pub fn Crossing.line_of(self, beast: Animal) -> read Line {
-  if beast.plunge < @older_lines.size { @older_lines[beast.plunge] } else { @line }
+  proved require beast.plunge < @lines.size
+
+  @lines[beast.plunge]
 }
 
 // Her latest line, and each older one for as long as a swimmer keeps it.
 pub fn Crossing.lines_in_use(self) -> List<Line> {
-  claim result.has(@line)
+  claim if @lines.last() is some(latest) { result.has(latest) }
   claim every beast in @animals {
     if beast.state == :swimming { result.has(@line_of(beast)) }
   }
 
   claim every line in result {
-    line == @line or any beast in @animals { beast.state == :swimming and @line_of(beast) == line }
+    @lines.last() == line
+      or any beast in @animals { beast.state == :swimming and @line_of(beast) == line }
   }
 
-  var lines: List<Line> = [@line]
+  var in_use = copy @lines.last_items(1)
   for beast in @animals {
-    if beast.state is :swimming { lines.push_unique(@line_of(beast)) }
+    if beast.state is :swimming { in_use.push_unique(@line_of(beast)) }
   }
 
-  lines
+  in_use
 }
 
 // A follower hesitates when it has no line to keep: it's ahead of its own, or cut off by a gap.
 pub fn Crossing.is_hesitating(self, beast: Animal) -> Bool {
+  proved require @has_line_for(beast)
   claim if beast.is_where_it_says(@stream) {
     result
       == (beast.kind != :old_cow
@@ -165,7 +172,11 @@ pub fn Crossing.held(self) -> Crossing { Crossing { ..self, heading: Heading {} 
 
 // The herd gathers by the old cow while she's on the bank, and then where she went in.
 fn Crossing.rally(self) -> Along {
-  if @cow().state != :waiting and @line.entry() is some(entry) { entry } else { @cow().place.x }
+  if @cow().state != :waiting and @lines.last()?.entry() is some(entry) {
+    entry
+  } else {
+    @cow().place.x
+  }
 }
 
 fn Crossing.stride(self, index: Size, current: Speed, dares: Bool) -> Stride {
@@ -222,9 +233,10 @@ spec fn Crossing.is_in_her_reach(self, index: Size) -> Bool {
 // she may add to its end, and otherwise it stays just as she left it.
 spec fn Crossing.leaves_line_alone(self, index: Size, after: Crossing) -> Bool {
   is_swimming = @animals[index].state == :swimming and after.animals[index].state == :swimming
-  (had, has) = (@line_of(@animals[index]), after.line_of(after.animals[index]))
-  is_still_hers = @animals[0].state == :swimming and had == @line and has == after.line
   if is_swimming and not after.is_in_her_reach(index) {
+    (had, has) = (@line_of(@animals[index]), after.line_of(after.animals[index]))
+    is_still_hers =
+      @animals[0].state == :swimming and @lines.last() == had and after.lines.last() == has
     has == had or (is_still_hers and has.is_drawn_on_from(had, after.animals[0].place))
   } else {
     true
@@ -300,14 +312,20 @@ fn Crossing.next_for(self, index: Size) -> Animal {
   Animal { ..moved, resolve: steering.next_resolve(beast, @animals) }
 }
 
-// Returns the animal at `index` a tick later, when the old cow has become `cow` and has made this
-// many plunges. It takes her latest line if it's only now going in, or if she takes it over.
-fn Crossing.next_in_line(self, index: Size, cow: Animal, plunges: Size) -> Animal {
+// Returns the animal at `index` a tick later, when the old cow has become `cow` and `latest` is her
+// last plunge. It takes that line if it's only now going in, or if she takes it over.
+fn Crossing.next_in_line(self, index: Size, cow: Animal, latest: Int) -> Animal {
   require index < @animals.size
+  proved require cow == @next_for(0) and latest <= @lines.size
+
+  // Nobody goes in before she has, so there's a line for whoever needs one.
+  proved require latest >= 0
+    or (cow.state == :waiting and every beast in @animals { beast.state == :waiting })
 
   next = @next_for(index)
-  takes_latest = @animals[index].state == :waiting or herd.takes_over(cow, next, @stream)
-  if takes_latest { Animal { ..next, plunge: plunges } } else { next }
+  goes_in = @animals[index].state == :waiting and next.state == :swimming
+  takes_latest = goes_in or herd.takes_over(cow, next, @stream)
+  if takes_latest { Animal { ..next, plunge: latest } } else { next }
 }
 
 // Every animal acts on what it saw before the tick, so their order in the herd gives no advantage.
@@ -332,14 +350,21 @@ pub fn Crossing.tick(edit self) {
 
   // Each plunge starts a new line, and nothing else does.
   claim if (old @animals)[0].state == :waiting and @animals[0].state == :swimming {
-    @older_lines == old @older_lines + [old @line] and @line.starts_at(@animals[0].place)
+    @lines.last() is some(latest)
+      and @lines == old @lines + [latest]
+      and latest.starts_at(@animals[0].place)
   } else {
-    @older_lines == old @older_lines
+    @lines.size == (old @lines).size
   }
+
+  // Those of her earlier plunges stay just as she left them.
+  claim every plunge in 0..@lines.size - 1 { @line_from(plunge) == (old self).line_from(plunge) }
 
   // Her line grows just when she passes its end, and from where she then is.
   claim if (old @animals)[0].state == :swimming and @animals[0].state == :swimming {
-    @line.is_drawn_on_from(old @line, @animals[0].place)
+    @lines.last() is some(latest)
+      and (old @lines).last() is some(laid)
+      and latest.is_drawn_on_from(laid, @animals[0].place)
   }
 
   // A swimmer takes her latest line as it goes in, and after that just when it's in her reach.
@@ -348,7 +373,7 @@ pub fn Crossing.tick(edit self) {
     if beast.state == :swimming {
       beast.plunge
         == if was.state == :waiting or @is_in_her_reach(index) {
-          @older_lines.size
+          @lines.size - 1
         } else {
           was.plunge
         }
@@ -379,14 +404,14 @@ pub fn Crossing.tick(edit self) {
   spec is_ending = @cow().is_out() and not @is_settled()
   cow = @next_for(0)
   is_plunge = @cow().state == :waiting and cow.state == :swimming
-  plunges = @older_lines.size + if is_plunge { 1 } else { 0 }
-  @animals = List.filled_by(@animals.size, index => @next_in_line(index, cow, plunges))
+  latest = @lines.size + Int(is_plunge) - 1
+  @animals = List.filled_by(@animals.size, index => @next_in_line(index, cow, latest))
   prove if is_ending { ending.way_to_go(@animals) < ending.way_to_go(before) } by {
     ending.draws_nearer(before, @animals)
   }
 
-  if is_plunge { @older_lines.push(replace(edit @line, Line.new())) }
-  if cow.state is :swimming { @line.record(cow.place) }
+  if is_plunge { @lines.push(Line.new()) }
+  if cow.state is :swimming { @lines[latest].record(cow.place) }
   @ticks += 1
   if @ticks % river.ticks_per_rise == 0 { @stream.rise() }
 }

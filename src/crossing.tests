@@ -89,6 +89,7 @@ test "the river rises until it crests, and nothing else about it changes" {
 
 test "a calf in the lee of adults tires less than one in open water, and only while they're there" {
   var crossing = Crossing.new(River { ..river.mara, adults: 3, calves: 1 }, 1)
+  crossing.lines = [Line.new()]
   for index in 1..=4 {
     crossing.animals[index].state = :swimming
     crossing.animals[index].place = Place { x: 20_000 + index * 1000, y: 12_000 }
@@ -108,8 +109,8 @@ test "the water runs freely again where the old cow has been" {
   crossing.steer(:up)
   while not crossing.is_over() { crossing.tick() }
 
-  expect crossing.line.places().size > 5
-  for place in crossing.line.places() {
+  expect crossing.lines[0].places().size > 5
+  for place in crossing.lines[0].places() {
     expect crossing.current_at(place) == crossing.stream.open_current(place)
   }
 }
@@ -124,6 +125,7 @@ fn Crossing.toll_on(self, index: Size) -> (Int, Int) {
 
 test "the old cow is sheltered like anyone else, and can hold her place in midstream only then" {
   var crossing = Crossing.new(River { ..river.mara, adults: 2, calves: 0 }, 1)
+  crossing.lines = [Line.new()]
   crossing.animals[0].state = :swimming
   crossing.animals[0].place = Place { x: 20_000, y: 12_000 }
   expect crossing.toll_on(0) == (225 - 185, 20 + 225 / 2 + 185)

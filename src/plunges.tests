@@ -121,9 +121,9 @@ fn turned_back(stream: River) -> Crossing {
 
 test "if she turns back and then swims on, her line stays, and grows only past its end" {
   var crossing = turned_back(river.mara)
-  laid = crossing.line.places()
+  laid = crossing.lines[0].places()
   finish(edit crossing, :up)
-  grown = crossing.line.places()
+  grown = crossing.lines[0].places()
   expect laid.size == 10 and grown.size == 12 and grown[..10] == laid
   expect grown[10].x > laid[9].x + 15_000
 }
@@ -178,10 +178,8 @@ fn Model.expect_agrees(self, crossing: Crossing) {
     if not is_nearly_over and line.size < 10 { all_get_over = false }
   }
 
-  if not @lines.is_empty() {
-    expect Set.of(crossing.lines_in_use().map(line => line.places().map(place => Int(place.x))))
-      == shown
-  }
+  expect Set.of(crossing.lines_in_use().map(line => line.places().map(place => Int(place.x))))
+    == shown
 
   if has_column and crossing.cow().state == :waiting {
     expect advice.advise(crossing) == if all_get_over { :watch } else { :rejoin }

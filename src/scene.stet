@@ -110,6 +110,7 @@ fn put_on_ground(edit frame: Frame, crossing: Crossing, place: Place, glyph: Str
 }
 
 fn glyph_of(beast: Animal, crossing: Crossing) -> Str {
+  proved require crossing.has_line_for(beast)
   claim (result == "?") == (beast.kind == :adult and crossing.is_hesitating(beast))
 
   match beast.kind {

@@ -67,7 +67,7 @@ test "the ramp is drawn just where it can be climbed, with the cliff above it" {
 test "a hesitating adult and a calf in trouble look as the help says" {
   crossing = under_way(river.mara, 5)
   place = Place { x: 0, y: 0 }
-  adult = Animal { kind: :adult, threshold: 3, place, stamina: 1, plunge: 1 }
+  adult = Animal { kind: :adult, threshold: 3, place, stamina: 1 }
   expect glyph_of(adult, crossing) == "m"
     and glyph_of(Animal { ..adult, threshold: 2 }, crossing) == "M"
   expect glyph_of(Animal { ..adult, state: :swimming }, crossing) == "M"
@@ -83,8 +83,10 @@ test "a hesitating adult and a calf in trouble look as the help says" {
 test "the line that the old cow took is marked in each row of the water" {
   crossing = under_way(River { ..river.mara, adults: 0, calves: 0 }, 300)
   cells = picture(crossing)
-  expect crossing.line.places().size == 12
-  for place in crossing.line.places() { expect cells[row_at(place.y)][place.x / 1000].glyph == ':' }
+  expect crossing.lines[0].places().size == 12
+  for place in crossing.lines[0].places() {
+    expect cells[row_at(place.y)][place.x / 1000].glyph == ':'
+  }
 }
 
 // There's a : at each of these places that no animal covers, and nowhere else.
@@ -100,15 +102,15 @@ fn expect_marks(crossing: Crossing, places: [Place]) {
 
 test "after a second plunge both lines show, until the last swimmer on the old one is out" {
   var crossing = plunges.back_from_leading(river.mara)
-  old_line = crossing.line.places()
+  old_line = crossing.lines[0].places()
   plunges.press(edit crossing, :up, 20)
-  expect old_line.size == 10 and crossing.line.places().size == 2
+  expect old_line.size == 10 and crossing.lines[1].places().size == 2
   while crossing.animals.any(beast => beast.is_following()) {
-    expect_marks(crossing, old_line + crossing.line.places())
+    expect_marks(crossing, old_line + crossing.lines[1].places())
     crossing.tick()
   }
 
-  expect_marks(crossing, crossing.line.places())
+  expect_marks(crossing, crossing.lines[1].places())
 }
 
 test "the first adult to get ahead of her line is drawn as hesitating" {
@@ -117,7 +119,7 @@ test "the first adult to get ahead of her line is drawn as hesitating" {
   while crossing.animals.all(beast => beast.place.y < 2000) { crossing.tick() }
 
   first = crossing.animals.max_by(beast => beast.place.y) else panic("the herd is empty")
-  expect first.kind == :adult and crossing.line.aim(first.place.y) is none
+  expect first.kind == :adult and crossing.lines[0].aim(first.place.y) is none
   expect picture(crossing)[row_at(first.place.y)][first.place.x / 1000].glyph == '?'
 }
 
