@@ -1,5 +1,5 @@
 import ./heading { Arrow }
-import ./plunges
+import ./helpers { Move, back_from_false_start, back_from_leading, press }
 import ./river
 import ./skip
 
@@ -17,11 +17,11 @@ fn next_advice(edit crossing: Crossing) -> Advice {
 fn coached_into_water() -> Crossing {
   var crossing = Crossing.new(river.sand, 1)
   expect advise(crossing) == :go_upstream
-  crossing.steer(:left)
+  press(edit crossing, :left)
   expect next_advice(edit crossing) == :gather
-  crossing.hold()
+  press(edit crossing, none)
   expect next_advice(edit crossing) == :plunge
-  crossing.steer(:up)
+  press(edit crossing, :up)
   expect next_advice(edit crossing) == :draw_them_in
   crossing
 }
@@ -29,8 +29,8 @@ fn coached_into_water() -> Crossing {
 test "a player who does as advised gets most of the calves over" {
   var crossing = coached_into_water()
   while not crossing.is_over() {
-    crossing.hold()
-    if advise(crossing) is :lead | :swim_on { crossing.steer(:up) }
+    press(edit crossing, none)
+    if advise(crossing) is :lead | :swim_on { press(edit crossing, :up) }
     crossing.tick()
   }
 
@@ -40,7 +40,7 @@ test "a player who does as advised gets most of the calves over" {
 
 test "a leader who stays put is told to swim on" {
   var crossing = coached_into_water()
-  crossing.hold()
+  press(edit crossing, none)
   expect next_advice(edit crossing) == :lead
   expect next_advice(edit crossing) == :swim_on
 }
@@ -48,7 +48,7 @@ test "a leader who stays put is told to swim on" {
 test "a leader who dashes off is told of the gap" {
   var crossing = coached_into_water()
   expect next_advice(edit crossing) == :lead
-  crossing.steer(:right)
+  press(edit crossing, :right)
   expect next_advice(edit crossing) == :close_gap
 }
 
@@ -56,14 +56,14 @@ test "all advice fits on a line" { expect each(Advice.all).words.char_count() <=
 
 test "a leader who swims out alone is told to go back, and then that she's spent" {
   var crossing = Crossing.new(river.River { ..river.sand, adults: 1, calves: 0, sight: 0 }, 1)
-  crossing.steer(:up)
+  press(edit crossing, :up)
   expect next_advice(edit crossing) == :go_back
   while crossing.cow().place.y < shallows {
     expect advise(crossing) == :go_back
     crossing.tick()
   }
 
-  crossing.hold()
+  press(edit crossing, none)
   expect next_advice(edit crossing) == :spent
 }
 
@@ -78,13 +78,13 @@ test "once she's out, the player is told to watch or skip until the last swimmer
 // She leads the boldest out, and then swims back to the bank.
 fn back_on_bank() -> Crossing {
   var crossing = coached_into_water()
-  crossing.hold()
+  press(edit crossing, none)
   while crossing.tally().swimming < 5 { crossing.tick() }
 
-  crossing.steer(:down)
+  press(edit crossing, :down)
   while crossing.cow().state == :swimming { crossing.tick() }
 
-  crossing.hold()
+  press(edit crossing, none)
   crossing
 }
 
@@ -94,7 +94,7 @@ test "a leader who leaves her followers in the river is told to rejoin them" {
 
 test "she isn't told to plunge again while her line can take them all the way" {
   var crossing = nearly_over()
-  crossing.steer(:down)
+  press(edit crossing, :down)
   while crossing.cow().state == :swimming { crossing.tick() }
 
   expect crossing.cow().state == :waiting and advise(crossing) == :watch
@@ -102,22 +102,22 @@ test "she isn't told to plunge again while her line can take them all the way" {
 
 // She goes in for a moment, which starts a line that leads nowhere, and is then back on the bank.
 fn dip(edit crossing: Crossing) {
-  plunges.press(edit crossing, :up, 3)
+  press(edit crossing, :up, 3)
   expect crossing.cow().state == :swimming
-  plunges.press(edit crossing, :down, 4)
-  crossing.hold()
+  press(edit crossing, :down, 4)
+  press(edit crossing, none)
   expect crossing.cow().state == :waiting
 }
 
 test "she isn't told to rejoin a column whose own line goes over, though her latest doesn't" {
-  var crossing = plunges.back_from_leading(river.mara)
+  var crossing = back_from_leading(river.mara)
   dip(edit crossing)
   expect crossing.tally().swimming > 50 and advise(crossing) == :watch
 }
 
 test "she isn't told to rejoin those that outran their line, once all are in the last 4m" {
-  var crossing = plunges.back_from_false_start()
-  crossing.hold()
+  var crossing = back_from_false_start()
+  press(edit crossing, none)
   while crossing.animals.any(beast => beast.is_following() and beast.place.y < 20_000) {
     expect advise(crossing) == :rejoin
     crossing.tick()
@@ -130,7 +130,7 @@ test "a leader who has swum back past the head of the column is told to swim on"
   var crossing = coached_into_water()
   while crossing.cow().place.y < 12_000 { crossing.tick() }
 
-  crossing.steer(:down)
+  press(edit crossing, :down)
   while crossing.cow().place.y > 2500 { crossing.tick() }
 
   cut_off = crossing.animals.filter(beast => crossing.is_hesitating(beast))
@@ -142,12 +142,12 @@ test "a leader who has swum back past the head of the column is told to swim on"
 fn nearly_over() -> Crossing {
   var crossing = coached_into_water()
   while crossing.cow().place.y < 21_000 {
-    crossing.hold()
-    if advise(crossing) is :lead | :swim_on { crossing.steer(:up) }
+    press(edit crossing, none)
+    if advise(crossing) is :lead | :swim_on { press(edit crossing, :up) }
     crossing.tick()
   }
 
-  crossing.hold()
+  press(edit crossing, none)
   crossing
 }
 
@@ -169,20 +169,20 @@ test "those that pass her in sight of the ramp aren't said to have no line" {
 
 test "a leader who goes in unseen, and then does as advised, isn't left to hold until she's spent" {
   var crossing = Crossing.new(river.grumeti, 1)
-  crossing.steer(:left)
+  press(edit crossing, :left)
   while crossing.cow().place.x > 2000 { crossing.tick() }
 
-  crossing.hold()
-  crossing.steer(:up)
+  press(edit crossing, none)
+  press(edit crossing, :up)
   while crossing.cow().place.y < 8000 { crossing.tick() }
 
   expect advise(crossing) == :go_back
   while crossing.tally().swimming < 2 and advise(crossing) != :spent {
-    crossing.hold()
+    press(edit crossing, none)
     match advise(crossing) {
-      :go_upstream => crossing.steer(:left)
-      :plunge => crossing.steer(:up)
-      :go_back => crossing.steer(:down)
+      :go_upstream => press(edit crossing, :left)
+      :plunge => press(edit crossing, :up)
+      :go_back => press(edit crossing, :down)
       else => {}
     }
 
@@ -211,9 +211,9 @@ test "after a crossing, the line counts those that would go on, or says that it'
 // She plunges at the Mara and swims on without a pause, until she's told of a gap.
 fn at_gap(seed: Int) -> Crossing {
   var crossing = Crossing.new(river.mara, seed)
-  plunges.press(edit crossing, :left, 57)
-  plunges.press(edit crossing, none, 100)
-  crossing.steer(:up)
+  press(edit crossing, :left, 57)
+  press(edit crossing, none, 100)
+  press(edit crossing, :up)
   while next_advice(edit crossing) != :close_gap { expect not crossing.is_over() }
 
   crossing
@@ -222,8 +222,8 @@ fn at_gap(seed: Int) -> Crossing {
 // How many calves land if she's given this key for three seconds, and then swims on.
 fn calves_saved(start: Crossing, key: Arrow?) -> Int {
   var crossing = copy start
-  plunges.press(edit crossing, key, 30)
-  crossing.steer(:up)
+  press(edit crossing, key, 30)
+  press(edit crossing, :up)
   ended = skip.to_result(crossing) else panic("it has no result")
   outcome.tally_of(ended.animals, :calf).landed
 }
@@ -248,7 +248,7 @@ fn holding_helps(start: Crossing) -> Bool {
   var crossing = copy start
   has_column = start.tally().swimming > 1
   for _ in 0..100 {
-    plunges.press(edit crossing, none, 1)
+    press(edit crossing, none, 1)
     for index, beast in crossing.animals {
       was = start.animals[index]
       if index == 0 or beast.state != :swimming { continue }
@@ -262,25 +262,23 @@ fn holding_helps(start: Crossing) -> Bool {
   false
 }
 
-// A key, and how many seconds pass after it. With no arrow, the key is space.
-data Move { arrow: Arrow?, seconds: Pause }
-type Pause = Int where 1 <= it <= 6
+type Seconds = Int where 1 <= it <= 6
 
 test "however she's steered in the water, the words say to hold only where holding helps" (
   stage: river.Stage,
   seed: u32,
   gathering_ticks: u8,
-  moves: [Move; 5],
+  moves: [Move<Seconds>; 5],
 ) {
   // A small herd keeps the looks ahead cheap.
   var crossing = Crossing.new(river.River { ..river.route[stage], adults: 18, calves: 2 }, seed)
-  plunges.press(edit crossing, :left, 57)
-  plunges.press(edit crossing, none, gathering_ticks)
-  plunges.press(edit crossing, :up, 10)
+  press(edit crossing, :left, 57)
+  press(edit crossing, none, gathering_ticks)
+  press(edit crossing, :up, 10)
   for move in moves {
-    crossing.hold()
-    for _ in 0..move.seconds {
-      plunges.press(edit crossing, move.arrow, 10)
+    press(edit crossing, none)
+    for _ in 0..move.pause {
+      press(edit crossing, move.arrow, 10)
       if crossing.cow().state != :swimming { continue }
       words = advise(crossing).words
       if words.contains("Hold") { expect holding_helps(crossing) }

@@ -1,4 +1,5 @@
 // The cards are read back from the screen, and set beside a herd with any mix of fates.
+import ./helpers { past_sand_river, suppose }
 import ./river { Place }
 
 type Fate = at_ramp | washed_up(meters: Meters) | left_behind
@@ -92,8 +93,8 @@ test "the fullest cards fit on the smallest screen" {
 }
 
 test "the last card gives each river's fates, and says what became of each calf" {
-  var journey = migration.past_sand_river()
-  migration.suppose(edit journey, beast => match (beast.kind, beast.number) {
+  var journey = past_sand_river()
+  suppose(edit journey, beast => match (beast.kind, beast.number) {
     (:adult, 80..=83) | (:calf, 12) => :swept
     (:adult, 84 | 85) | (:calf, 0) => :waiting
     else => :landed
@@ -101,7 +102,7 @@ test "the last card gives each river's fates, and says what became of each calf"
 
   expect journey.arrival.tally().waiting == 93
   var luckier = copy journey
-  migration.suppose(edit journey, beast => match (beast.kind, beast.number) {
+  suppose(edit journey, beast => match (beast.kind, beast.number) {
     (:adult, 86) | (:calf, 14) => :swept
     else => :landed
   })
@@ -120,7 +121,7 @@ test "the last card gives each river's fates, and says what became of each calf"
       "Washed up at the Mara: Pendo",
     ].join(" ")
 
-  migration.suppose(edit luckier, beast => if beast.kind is :adult and beast.number == 86 {
+  suppose(edit luckier, beast => if beast.kind is :adult and beast.number == 86 {
     :swept
   } else {
     :landed
@@ -164,7 +165,7 @@ fn expect_true_ending(cow_lands: [Bool; 3], kinds_of_adult: [Destiny], drawn: [D
   var verdict = ""
   var safe = List<Text>()
   for stage, title in ["Sand River", "Grumeti", "Mara"] {
-    migration.suppose(edit journey, beast => match beast.kind {
+    suppose(edit journey, beast => match beast.kind {
       :old_cow => if cow_lands[stage] { :landed } else { :swept }
       :adult => adults[beast.number].at(stage) else panic("a lost adult came back")
       :calf => calves[beast.number].at(stage) else panic("a lost calf came back")

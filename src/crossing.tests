@@ -1,57 +1,50 @@
 import extra/tui { Frame }
+import ./helpers { press, wait }
 import ./scene
-
-fn Crossing.run(edit self, ticks: Int) {
-  for _ in 0..ticks { @tick() }
-}
 
 test "the old cow stays on the bank until she's steered in" {
   var crossing = Crossing.new(river.mara, 1)
-  crossing.run(50)
+  wait(edit crossing, 50)
   expect crossing.cow().state == :waiting
-  crossing.steer(:up)
-  crossing.run(10)
+  press(edit crossing, :up, 10)
   expect crossing.cow().state == :swimming
 }
 
 test "she's swept past the ramp unless she starts upstream of it" {
   (walk, outcome) = each((0, animal.State.swept), (55, animal.State.landed))
   var crossing = Crossing.new(river.mara, 1)
-  crossing.steer(:left)
-  crossing.run(walk)
-  crossing.hold()
-  crossing.steer(:up)
-  crossing.run(200)
+  press(edit crossing, :left, walk)
+  press(edit crossing, none)
+  press(edit crossing, :up, 200)
   expect crossing.cow().state == outcome
 }
 
 test "she can hold her place in the water until she's spent" {
   var crossing = Crossing.new(river.mara, 1)
-  crossing.steer(:up)
-  crossing.run(20)  // Midstream would be too fast for her.
-  crossing.hold()
+  press(edit crossing, :up, 20)  // Midstream would be too fast for her.
+  press(edit crossing, none)
   place = crossing.cow().place
-  crossing.run(200)
+  wait(edit crossing, 200)
   expect crossing.cow().place == place
-  crossing.run(700)
+  wait(edit crossing, 700)
   expect crossing.cow().state == :swept
 }
 
 test "the herd bunches around her, and nobody goes first" {
   var crossing = Crossing.new(river.mara, 1)
-  crossing.run(300)
+  wait(edit crossing, 300)
   expect crossing.animals.all(beast => beast.state == :waiting)
   expect crossing.animals.all(beast => (beast.place.x - crossing.cow().place.x).abs() < 14_000)
 }
 
 test "her plunge draws in the boldest, and they embolden the rest" {
   var crossing = Crossing.new(river.mara, each(1..4))
-  crossing.run(150)
-  crossing.steer(:up)
+  wait(edit crossing, 150)
+  press(edit crossing, :up)
   while crossing.tally().swimming < 2 { crossing.tick() }
 
   expect crossing.animals.all(beast => beast.state == :waiting or beast.threshold <= 1)
-  crossing.run(400)
+  wait(edit crossing, 400)
 
   // The very last may find too few left in sight.
   expect crossing.animals.all(beast => beast.state != :waiting or beast.threshold > 12)
@@ -60,29 +53,25 @@ test "her plunge draws in the boldest, and they embolden the rest" {
 test "a plunge that nobody sees draws nobody in" {
   var crossing = Crossing.new(river.mara, 1)
   crossing.animals[0].place.x = 1000
-  crossing.steer(:up)
-  crossing.run(400)
+  press(edit crossing, :up, 400)
   expect crossing.tally().waiting == crossing.animals.size - 1
 }
 
 test "a column that meets the cliff follows it down to the ramp, and then the crossing is over" {
   var crossing = Crossing.new(river.mara, 1)
-  crossing.steer(:left)
-  crossing.run(70)
-  crossing.hold()
-  crossing.run(100)
+  press(edit crossing, :left, 70)
+  press(edit crossing, none, 100)
   expect not crossing.is_over()
-  crossing.steer(:up)
-  crossing.run(600)
+  press(edit crossing, :up, 600)
   expect crossing.is_over()
   expect crossing.tally().landed > river.mara.adults * 9 / 10
 }
 
 test "the river rises until it crests, and nothing else about it changes" {
   var crossing = Crossing.new(River { ..river.mara, adults: 0, calves: 0 }, 1)
-  crossing.run(100)
+  wait(edit crossing, 100)
   expect crossing.stream.midstream_current == river.mara.midstream_current + 5
-  crossing.run(3000)
+  wait(edit crossing, 3000)
   expect crossing.stream
     == River { ..river.mara, adults: 0, calves: 0, midstream_current: river.mara.crest }
 }
@@ -106,7 +95,7 @@ test "a calf in the lee of adults tires less than one in open water, and only wh
 
 test "the water runs freely again where the old cow has been" {
   var crossing = Crossing.new(River { ..river.mara, adults: 0, calves: 0 }, 1)
-  crossing.steer(:up)
+  press(edit crossing, :up)
   while not crossing.is_over() { crossing.tick() }
 
   expect crossing.lines[0].places().size > 5
@@ -138,7 +127,7 @@ test "the old cow is sheltered like anyone else, and can hold her place in midst
   // Their wakes give 23 and 16 parts of cover, where 100 would halve the current.
   slack = 225 * 100 / 139
   expect crossing.toll_on(0) == (0, 20 + slack / 2 + slack)
-  crossing.steer(:up)
+  press(edit crossing, :up)
   expect crossing.toll_on(0) == (slack, 20 + slack / 2)
 }
 
@@ -162,8 +151,7 @@ test "the herd walks to the old cow, and once she has left, ambles to where she 
 
   // She goes in upstream of the adult, and is then carried past it, out of its sight.
   crossing.animals[0].place = Place { x: 5000, y: -1 }
-  crossing.steer(:up)
-  crossing.tick()
+  press(edit crossing, :up, 1)
   crossing.animals[0].place = Place { x: 60_000, y: 12_000 }
   expect crossing.toll_on(1) == (-100, 0)
 }
@@ -171,14 +159,11 @@ test "the herd walks to the old cow, and once she has left, ambles to where she 
 test "an animal that has seen enough goes in, and she can swim back to the bank for the rest" {
   var crossing = Crossing.new(River { ..river.mara, adults: 1, calves: 0 }, 1)
   crossing.animals[1].place = Place { x: 52_000, y: -3000 }
-  crossing.steer(:up)
-  crossing.run(5)
-  crossing.hold()
-  crossing.run(60)
+  press(edit crossing, :up, 5)
+  press(edit crossing, none, 60)
   expect crossing.animals[1].state == :swimming
 
-  crossing.steer(:down)
-  crossing.run(10)
+  press(edit crossing, :down, 10)
   expect crossing.cow().state == :waiting and not crossing.is_over()
 }
 
@@ -191,9 +176,8 @@ fn on_still_mara(adults: Int) -> Crossing {
 fn Crossing.plunge_at(edit self, x: Along) {
   @animals[0].state = :waiting
   @animals[0].place = Place { x, y: -1 }
-  @steer(:up)
-  @tick()
-  @hold()
+  press(edit self, :up, 1)
+  press(edit self, none)
 }
 
 // Puts an animal on the brink with its mind made up. It goes in once it sees her swimming.
@@ -209,8 +193,7 @@ test "she takes a swimmer over from exactly as far as it sees, but not from behi
   var crossing = on_still_mara(1)
   crossing.plunge_at(20_000)
   crossing.ready_at(1, 20_000)
-  crossing.steer(:up)
-  crossing.run(50)
+  press(edit crossing, :up, 50)
   crossing.plunge_at(60_000)
   expect crossing.entry_of(1) == 20_000
 
@@ -221,7 +204,7 @@ test "she takes a swimmer over from exactly as far as it sees, but not from behi
   expect crossing.cow().place == Place { x, y } and crossing.entry_of(1) == entry
 
   crossing.animals[0].place.x = 70_000
-  crossing.run(5)
+  wait(edit crossing, 5)
   expect crossing.entry_of(1) == entry
 }
 
@@ -233,8 +216,7 @@ fn after_three_plunges() -> Crossing {
   for plunge in 1..=3 {
     crossing.plunge_at(20_000 * plunge)
     if plunge < 3 { crossing.ready_at(plunge, 20_000 * plunge) }
-    crossing.steer(:up)
-    crossing.run(22)
+    press(edit crossing, :up, 22)
   }
 
   crossing
@@ -258,13 +240,12 @@ test "one that goes in at the same moment as she does takes her new line" {
   var crossing = on_still_mara(2)
   crossing.plunge_at(20_000)
   crossing.ready_at(1, 20_000)
-  crossing.run(10)
+  wait(edit crossing, 10)
 
   crossing.ready_at(2, 28_000)
   crossing.animals[0].state = :waiting
   crossing.animals[0].place = Place { x: 28_000, y: -1 }
-  crossing.steer(:up)
-  crossing.tick()
+  press(edit crossing, :up, 1)
   expect crossing.tally().swimming == 3
   expect crossing.entry_of(1) == 20_000 and crossing.entry_of(2) == 28_000
 }

@@ -1,33 +1,9 @@
 import ./animal { Kind, State }
-import ./heading { Arrow }
+import ./helpers { past_sand_river, played, press, suppose }
 import ./herd { Tally }
 import ./outcome
-import ./plunges
 
-// Presses each key and waits for that many ticks. Then presses Up, and waits for the result.
-fn Migration.played(self, moves: [(Arrow?, Int)]) -> List<Animal> {
-  var crossing = @arrival
-  for (arrow, ticks) in moves { plunges.press(edit crossing, arrow, ticks) }
-
-  crossing.steer(:up)
-  while not crossing.is_over() { crossing.tick() }
-
-  crossing.animals
-}
-
-// Herd 7, after she has walked upstream, let it bunch, plunged and waited for this many ticks each.
-pub fn past_sand_river(walk: Int = 55, bunch: Int = 100, wait: Int = 70) -> Migration {
-  var journey = Migration.new(7)
-  journey.accept(journey.played([(:left, walk), (none, bunch), (:up, 15), (none, wait)]))
-  journey
-}
-
-// Accepts a try with these fates, as if it had been played.
-pub fn suppose(edit journey: Migration, fate: fn(Animal) -> State) {
-  journey.accept(journey.arrival.animals.map(beast => Animal { ..beast, state: fate(beast) }))
-}
-
-pub fn name_of(beast: Animal) -> Str {
+fn name_of(beast: Animal) -> Str {
   if beast.kind is :calf { herd.calf_names[beast.number] } else { "" }
 }
 
@@ -77,7 +53,7 @@ test "when four of the boldest are lost, the next four step up" {
 }
 
 test "the old cow goes on even if she washed up" {
-  journey = past_sand_river(walk: 25, bunch: 30, wait: 30)
+  journey = past_sand_river(walk: 25, bunch: 30, hold: 30)
   sand = journey.legs[0].animals
   expect sand[0].state == :swept and calves(sand, :swept) == "Amani Chui Dogo Jua Kito"
   expect journey.arrival.tally().waiting == 97
@@ -88,7 +64,7 @@ test "the old cow goes on even if she washed up" {
 test "it ends at a river where no adult reached the ramp, whoever else did" {
   var journey = Migration.new(7)
   if each(false, true) {
-    journey.accept(journey.played([]))
+    journey.accept(played(journey, []))
     expect journey.legs[0].animals.all(beast => beast.state == :swept)
   } else {
     suppose(edit journey, beast => if beast.kind is :adult { :waiting } else { :landed })
@@ -140,7 +116,7 @@ test "each river counts its own tries, apart from those in which no time passed"
   var journey = Migration.new(7)
   for retries in [2, 0, 1] {
     var attempt = copy journey.arrival
-    attempt.steer(:up)
+    press(edit attempt, :up)
     journey.abandon(attempt)
     attempt.tick()
     for _ in 0..retries { journey.abandon(attempt) }

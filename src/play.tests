@@ -1,6 +1,6 @@
 // Whole crossings, led by a scripted player, to check that leading well is what pays.
 import ./crossing { Crossing }
-import ./heading { Arrow }
+import ./helpers { Move, TicksUpTo60, press, wait }
 import ./migration { Migration }
 import ./outcome
 import ./river { River }
@@ -13,11 +13,6 @@ data Plan {
   waits_for_followers: Bool = true,
   // How long she stops for a third of the way over.
   hesitation_ticks: Int = 0,
-}
-
-fn point(edit crossing: Crossing, arrows: [Arrow]) {
-  crossing.hold()
-  for arrow in arrows { crossing.steer(arrow) }
 }
 
 fn is_alone(crossing: Crossing) -> Bool {
@@ -36,26 +31,22 @@ fn lead(stream: River, seed: Int, plan: Plan) -> Crossing {
 fn lead_from(start: Crossing, plan: Plan) -> Crossing {
   var crossing = start, hesitation = plan.hesitation_ticks
   entry = start.stream.ramp_start + 2000 - plan.slant
-  point(edit crossing, [:left])
+  press(edit crossing, :left)
   while crossing.cow().place.x > entry { crossing.tick() }
 
-  crossing.hold()
-  for _ in 0..plan.gathering_ticks { crossing.tick() }
-
+  press(edit crossing, none, plan.gathering_ticks)
   while not crossing.is_over() {
     place = crossing.cow().place
     off_line = place.x - entry - plan.slant * place.y / river.width
+
+    // She's stopped first, so that the arrows point her afresh.
+    press(edit crossing, none)
     if place.y >= river.width / 3 and hesitation > 0 {
       hesitation -= 1
-      crossing.hold()
-    } else if plan.waits_for_followers and 1500 < place.y < 20_000 and is_alone(crossing) {
-      crossing.hold()
-    } else if place.y > 0 and off_line > 0 {
-      point(edit crossing, [:up, :left])
-    } else if place.y > 0 and off_line < -1000 {
-      point(edit crossing, [:up, :right])
-    } else {
-      point(edit crossing, [:up])
+    } else if not (plan.waits_for_followers and 1500 < place.y < 20_000 and is_alone(crossing)) {
+      press(edit crossing, :up)
+      if place.y > 0 and off_line > 0 { press(edit crossing, :left) }
+      if place.y > 0 and off_line < -1000 { press(edit crossing, :right) }
     }
 
     crossing.tick()
@@ -115,49 +106,38 @@ test "the distances in the result stand, though those that washed up go on jostl
   var crossing = lead(river.mara, 2, Plan { slant: -10_000 })
   washed_up = outcome.calves_in(:swept, crossing.animals, crossing.stream)
   expect washed_up.size == river.mara.calves
-  for _ in 0..600 { crossing.tick() }
-
+  wait(edit crossing, 600)
   expect outcome.calves_in(:swept, crossing.animals, crossing.stream) == washed_up
 }
 
-// A key, and how many ticks pass after it. With no arrow, the key is space.
-data Move { arrow: Arrow?, ticks: Pause }
-type Pause = Int where 0 <= it <= 60
-type RouteIndex = Int where 0 <= it < river.route.size
-
 test "however she's steered, the crossing ends once she goes over, and its result stands" (
-  stage: RouteIndex,
+  stage: river.Stage,
   seed: u32,
-  moves: [Move; 10],
+  moves: [Move<TicksUpTo60>; 10],
 ) {
   set_time_limit(120s)
   var crossing = Crossing.new(river.route[stage], seed)
-  for move in moves {
-    if move.arrow is some(arrow) { crossing.steer(arrow) } else { crossing.hold() }
-    for _ in 0..move.ticks { crossing.tick() }
-  }
+  for move in moves { press(edit crossing, move.arrow, move.pause) }
 
-  point(edit crossing, [:up])
+  press(edit crossing, none)
+  press(edit crossing, :up)
   deadline = crossing.ticks + 1500
   while not crossing.is_over() and crossing.ticks < deadline { crossing.tick() }
 
   expect crossing.is_over()
   tally = crossing.tally()
-  for _ in 0..30 { crossing.tick() }
-
+  wait(edit crossing, 30)
   expect crossing.tally() == tally
 }
 
 test "a column that crowds onto either end of the ramp goes up it, not up the cliff or the mud" {
   (stream, entry) = each((river.sand, 26_000), (river.mara, 24_000))
   var crossing = Crossing.new(stream, 1)
-  point(edit crossing, [:left])
+  press(edit crossing, :left)
   while crossing.cow().place.x > entry { crossing.tick() }
 
-  crossing.hold()
-  for _ in 0..90 { crossing.tick() }
-
-  point(edit crossing, [:up])
+  press(edit crossing, none, 90)
+  press(edit crossing, :up)
   while not crossing.is_over() {
     crossing.tick()
     for beast in crossing.animals {

@@ -3,41 +3,10 @@ import ./advice
 import ./animal { Animal, Kind }
 import ./crossing { Crossing }
 import ./heading { Arrow }
+import ./helpers { back_from_false_start, back_from_leading, opening, press }
 import ./herd { Tally }
 import ./outcome
 import ./river { River }
-
-// A key, and how many ticks pass after it. With no arrow, the key is space.
-pub fn press(edit crossing: Crossing, arrow: Arrow?, ticks: Int) {
-  if arrow is some(pressed) { crossing.steer(pressed) } else { crossing.hold() }
-  for _ in 0..ticks { crossing.tick() }
-}
-
-// She walks upstream, lets the herd bunch, plunges, and waits in the shallows.
-fn opening(stream: River) -> Crossing {
-  var crossing = Crossing.new(stream, 7)
-  press(edit crossing, :left, if stream == river.grumeti { 74 } else { 57 })
-  press(edit crossing, none, 100)
-  press(edit crossing, :up, 15)
-  press(edit crossing, none, 30)
-  crossing
-}
-
-// She leads them most of the way over, and has just got back to the near bank.
-pub fn back_from_leading(stream: River) -> Crossing {
-  var crossing = opening(stream)
-  press(edit crossing, :up, 90)
-  press(edit crossing, :down, 104)
-  crossing
-}
-
-// She leads them only a little way, and has just got back to the near bank.
-pub fn back_from_false_start() -> Crossing {
-  var crossing = opening(river.mara)
-  press(edit crossing, :up, 25)
-  press(edit crossing, :down, 39)
-  crossing
-}
 
 // Presses one last key, and waits until the river is empty.
 fn finish(edit crossing: Crossing, arrow: Arrow?) {
@@ -136,7 +105,7 @@ test "turning back and then swimming on doesn't scatter the column" {
   expect fates(crossing, :adult).waiting == left and crossing.cow().state == :swept
 }
 
-// The ticket's rules for lines, worked out from where the animals go and from nothing else.
+// NOTES.md's rules for lines, worked out from where the animals go and from nothing else.
 type Model {
   // For each plunge, where she first swam into each 2m of the river.
   lines: List<List<Int>> = [],
@@ -187,8 +156,8 @@ fn Model.expect_agrees(self, crossing: Crossing) {
 }
 
 fn Model.press(edit self, edit crossing: Crossing, arrow: Arrow?, ticks: Int) {
-  crossing.hold()
-  press(edit crossing, arrow, 0)
+  press(edit crossing, none)
+  press(edit crossing, arrow)
   for _ in 0..ticks {
     before = copy crossing.animals
     crossing.tick()

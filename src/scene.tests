@@ -1,6 +1,5 @@
 // These read the painted frame cell by cell, and work out each cell's place for themselves.
-import ./heading { Arrow }
-import ./plunges
+import ./helpers { Move, back_from_leading, press }
 
 data Seen { glyph: Char, background: Color }
 
@@ -16,13 +15,9 @@ fn row_at(y: Int) -> Int { (31_999 - y) / 2000 }
 // The cow walks upstream, waits for the herd, and has then been swimming for this long.
 fn under_way(stream: River, ticks: Int) -> Crossing {
   var crossing = Crossing.new(stream, 1)
-  crossing.steer(:left)
-  for tick in 0..150 + ticks {
-    if tick == 55 { crossing.hold() }
-    if tick == 150 { crossing.steer(:up) }
-    crossing.tick()
-  }
-
+  press(edit crossing, :left, 55)
+  press(edit crossing, none, 95)
+  press(edit crossing, :up, ticks)
   crossing
 }
 
@@ -101,9 +96,9 @@ fn expect_marks(crossing: Crossing, places: [Place]) {
 }
 
 test "after a second plunge both lines show, until the last swimmer on the old one is out" {
-  var crossing = plunges.back_from_leading(river.mara)
+  var crossing = back_from_leading(river.mara)
   old_line = crossing.lines[0].places()
-  plunges.press(edit crossing, :up, 20)
+  press(edit crossing, :up, 20)
   expect old_line.size == 10 and crossing.lines[1].places().size == 2
   while crossing.animals.any(beast => beast.is_following()) {
     expect_marks(crossing, old_line + crossing.lines[1].places())
@@ -115,7 +110,7 @@ test "after a second plunge both lines show, until the last swimmer on the old o
 
 test "the first adult to get ahead of her line is drawn as hesitating" {
   var crossing = under_way(river.mara, 5)
-  crossing.hold()
+  press(edit crossing, none)
   while crossing.animals.all(beast => beast.place.y < 2000) { crossing.tick() }
 
   first = crossing.animals.max_by(beast => beast.place.y) else panic("the herd is empty")
@@ -123,9 +118,7 @@ test "the first adult to get ahead of her line is drawn as hesitating" {
   expect picture(crossing)[row_at(first.place.y)][first.place.x / 1000].glyph == '?'
 }
 
-// A key, and how many ticks pass after it. With no arrow, the key is space.
-data Move { arrow: Arrow?, ticks: Pause }
-type Pause = Int where 10 <= it <= 50
+type Ticks = Int where 10 <= it <= 50
 
 // The rule as NOTES.md gives it, worded apart from the code.
 fn should_hesitate(beast: Animal, crossing: Crossing) -> Bool {
@@ -133,13 +126,13 @@ fn should_hesitate(beast: Animal, crossing: Crossing) -> Bool {
   beast.state == :swimming and beast.place.y < 20_000 and (is_ahead_of_line or beast.resolve == 0)
 }
 
-test "however she's steered, an adult is drawn as ? just when it hesitates" (moves: [Move; 4]) {
+test "however she's steered, an adult is drawn as ? just when it hesitates" (
+  moves: [Move<Ticks>; 4],
+) {
   set_time_limit(120s)
   var crossing = under_way(River { ..river.sand, adults: 24, calves: 0 }, 40)
   for move in moves {
-    if move.arrow is some(arrow) { crossing.steer(arrow) } else { crossing.hold() }
-    for _ in 0..move.ticks { crossing.tick() }
-
+    press(edit crossing, move.arrow, move.pause)
     for row, line in picture(crossing) {
       for column, cell in line {
         if cell.glyph is not 'M' | '?' { continue }
