@@ -24,9 +24,8 @@ fn animal_with(kind: Kind, fate: Fate) -> Animal {
 
 type Card = result(List<Animal>) | ending(Migration)
 
-// Returns the words on the card in order, without its borders and rules.
-fn words_on(card: Card) -> Text {
-  var session = ui.Session.new((80, 24)), plain = ""
+fn screen_with(card: Card) -> Text {
+  var session = ui.Session.new((80, 24))
   frame = session.render((edit provider) => with ui.View = edit provider {
     ui.overlay(:center, () => match card {
       :result(animals) => result(animals, river.mara)
@@ -34,7 +33,13 @@ fn words_on(card: Card) -> Text {
     })
   })
 
-  for char in frame.text().chars {
+  frame.text()
+}
+
+// Returns the words on the card in order, without its borders and rules.
+fn words_on(card: Card) -> Text {
+  var plain = ""
+  for char in screen_with(card).chars {
     plain.push_char(if char is '─'..='╿' { ' ' } else { char })
   }
 
@@ -235,4 +240,25 @@ test "the tallest last cards fit on the smallest screen" {
   for number, destiny in destinies { calves[9 + number] = destiny }
 
   expect_true_ending([false; 3], destinies, calves)
+}
+
+// The other tests read a card's words, whatever spaces part them.
+test "on both cards, each count lines up under its heading" {
+  var journey = Migration.new(1)
+  suppose(edit journey, beast => if beast.kind is :adult { :waiting } else { :swept })
+  for row in [
+    "          reached the ramp   washed up farther down   left on the bank",
+    "Adults                   0                        0                 87",
+    "Calves                   0                       12                  0",
+  ] {
+    expect screen_with(:result(journey.legs[0].animals)).contains("│ {row} ")
+  }
+
+  for row in [
+    "                    landed  washed up  left",
+    "Sand River  Adults       0          0    87    Old cow washed up",
+    "            Calves       0         12     0    1 try",
+  ] {
+    expect screen_with(:ending(journey)).contains("│ {row} ")
+  }
 }

@@ -1,39 +1,11 @@
-// A Session runs the view with no terminal.
-import extra/tui { Frame, Run }
+import extra/tui { Run }
 import ./herd
-
-type Player { app: App, session: ui.Session }
-
-fn Player.at_start(size: (Int, Int) = (80, 24), take app: App = App.new(1)) -> Player {
-  var player = Player { app, session: ui.Session.new(size) }
-  _ = player.screen()
-  player
-}
-
-// Returns a player who has closed the help.
-fn Player.new(take app: App = App.new(1)) -> Player {
-  var player = Player.at_start(app: app)
-  player.press("\r")
-  player
-}
-
-fn Player.frame(edit self) -> Frame {
-  @session.render((edit provider) => with ui.View = edit provider { show(edit @app) })
-}
-
-fn Player.screen(edit self) -> Text { @frame().text() }
-
-fn Player.wait(edit self, ticks: Int) {
-  for _ in 0..ticks {
-    @session.advance(river.tick)
-    _ = @screen()
-  }
-}
+import ./player { Player, grumeti_moves, mara_moves, sand_moves }
 
 test "the screen shows the ramp in the cliff, and the keys" {
   var player = Player.new()
   expect player.screen().contains("##^^^^^^^^^^^^")
-  expect player.screen().contains("quit")
+  expect player.shows("q quit")
 }
 
 test "the water moves" {
@@ -41,11 +13,6 @@ test "the water moves" {
   before = player.screen()
   player.wait(10)
   expect player.screen() != before
-}
-
-fn Player.press(edit self, keys: Str) {
-  @session.send_keys(keys)
-  _ = @screen()
 }
 
 // Returns the old cow's column and row on the screen.
@@ -89,14 +56,12 @@ test "the result shows who reached the ramp and who washed up, and r starts agai
   }
 
   // She went in below the ramp, so nobody could reach it.
-  expect player.screen().contains("The river won.")
-  expect player.screen()
-    .contains("Calves                   0                       12                  0")
-  expect player.screen().contains("Washed up: Amani ")
-    and not player.screen().contains("At the ramp")
+  expect player.shows("The river won.")
+  expect player.shows("Calves 0 12 0")
+  expect player.shows("Washed up: Amani") and not player.screen().contains("At the ramp")
   amani = player.app.crossing.animals.first_where(beast => beast.kind == :calf)
   x = amani?.washed_up_at else panic("the first calf didn't wash up")
-  expect player.screen().contains("Amani {(x - river.sand.ramp_end) / 1000 + 1}m")
+  expect player.shows("Amani {(x - river.sand.ramp_end) / 1000 + 1}m,")
   player.press("r")
   expect player.app.crossing == App.new(1).crossing
 }
@@ -108,10 +73,9 @@ test "the result counts and names those that never followed" {
   player.press(" w")
   while not player.app.crossing.is_over() { player.wait(10) }
 
-  expect player.screen().contains("The calves never left the bank.")
-  expect player.screen()
-    .contains("Adults                   0                        0                 87")
-  expect player.screen().contains("Left behind: Amani, Bahati, ")
+  expect player.shows("The calves never left the bank.")
+  expect player.shows("Adults 0 0 87")
+  expect player.shows("Left behind: Amani, Bahati,")
 }
 
 test "the result comes up on the very tick that the last swimmer is out" {
@@ -125,7 +89,7 @@ test "the result comes up on the very tick that the last swimmer is out" {
     player.wait(1)
   }
 
-  expect player.screen().contains("reached the ramp")
+  expect player.shows("reached the ramp")
 }
 
 test "in practice, n goes on to the next river" {
@@ -137,18 +101,18 @@ test "in practice, n goes on to the next river" {
 test "nothing moves while the help is up, at the start or after p" {
   var player = Player.at_start()
   player.wait(5)
-  expect player.screen().contains("Press Enter to play.") and player.app.crossing.ticks == 0
+  expect player.shows("Press Enter to play.") and player.app.crossing.ticks == 0
   player.press("\r")
   player.wait(5)
   player.press("p")
   player.wait(5)
-  expect player.screen().contains("Press Enter to play.") and player.app.crossing.ticks == 5
+  expect player.shows("Press Enter to play.") and player.app.crossing.ticks == 5
 }
 
 test "a window that's too small pauses the game, and q still quits" {
   var player = Player.new()
   player.session.resize(each((79, 24), (80, 23)))
-  expect player.screen().contains("needs a window of 80 by 24")
+  expect player.shows("needs a window of 80 by 24.")
   player.wait(5)
   expect player.app.crossing.ticks == 0
   player.press("q")
@@ -215,26 +179,6 @@ test "the status line shows the river rising and the old cow tiring, at ten tick
   expect player.screen().lines()[0].ends_with("███████░")
 }
 
-// Presses each key and waits for that many ticks.
-fn Player.play(edit self, moves: [(Str, Int)]) {
-  for (key, ticks) in moves {
-    @press(key)
-    @wait(ticks)
-  }
-}
-
-// Plays the moves, presses Up, and waits for the result.
-fn Player.cross(edit self, moves: [(Str, Int)]) {
-  @play(moves)
-  @press("w")
-  while not @app.crossing.is_over() { @wait(1) }
-}
-
-// Whether these words are on the screen in this order, whatever spaces and borders part them.
-fn Player.shows(edit self, words: Str) -> Bool {
-  " {@screen().replace("│", " ").words().list().join(" ")} ".contains(" {words} ")
-}
-
 test "practice at the Mara has a fresh herd, and n brings the next to the Sand River at any time" {
   var player = Player.new(App.practice(2, 7))
   expect player.app.crossing == Crossing.new(river.mara, 7) and player.shows("100 waiting")
@@ -251,11 +195,6 @@ test "practice at the Mara has a fresh herd, and n brings the next to the Sand R
   player.wait(1)
   expect player.app.crossing.ticks == 1
 }
-
-// With these, herd 7 loses an adult, Bahati and Lulu at the Sand River.
-const sand_moves = [("a", 55), (" ", 100), ("w", 15), (" ", 70)]
-const grumeti_moves = [("a", 74), (" ", 100), ("w", 15), (" ", 30)]
-const mara_moves = [("a", 57), (" ", 100), ("w", 15), (" ", 30)]
 
 test "in a migration n does nothing until the result, and then takes on those that landed" {
   var player = Player.at_start(app: App.new(7))
@@ -277,19 +216,6 @@ test "in a migration n does nothing until the result, and then takes on those th
   expect player.shows("n to go on with 86 adults and 10 calves.")
   player.press("n")
   expect player.shows("Grumeti 1.95 m/s 99 waiting") and player.shows("river 2 of 3")
-}
-
-fn Player.at_grumetis_card() -> Player {
-  var player = Player.new(App.new(7))
-  player.cross(sand_moves)
-  player.press("n")
-  player
-}
-
-fn Player.at_grumeti() -> Player {
-  var player = Player.at_grumetis_card()
-  player.press("\r")
-  player
 }
 
 test "the Grumeti's result names just the calves that came to it" {
@@ -384,14 +310,6 @@ test "a herd that's lost at the Sand River ends the migration, and r or n then s
   expect player.shows("Sand River 1.65 m/s 100 waiting") and player.shows("herd {seed}")
 }
 
-fn Player.finish_from_grumeti(edit self) {
-  @cross(grumeti_moves)
-  @press("n\r")
-  @cross(mara_moves)
-  expect @shows("or n to end the migration.")
-  @press("n")
-}
-
 test "abandoned tries change nothing on the last card but their count" {
   set_time_limit(120s)
   var steady = Player.at_grumeti()
@@ -406,10 +324,9 @@ test "abandoned tries change nothing on the last card but their count" {
   // No time passes in the try between these two.
   fickle.press("rr")
   fickle.finish_from_grumeti()
-  grumeti_row = fickle.screen().lines().find_where(line => line.contains("Grumeti     Adults"))
-  expect fickle.screen()
-    .lines()[(grumeti_row else panic("the Grumeti has no row")) + 1]
-    .contains(" 3 tries ")
+  rows = fickle.screen().lines()
+  grumeti_row = rows.find_where(row => row.contains("Grumeti") and row.contains("Adults"))
+  expect rows[(grumeti_row else panic("the Grumeti has no row")) + 1].contains(" 3 tries ")
   expect fickle.screen().replace("3 tries", "1 try  ") == steady.screen()
 }
 
@@ -430,8 +347,7 @@ fn Player.shows_washed_up(edit self, names: Str) -> Bool {
 // Presses these keys together with f, and checks that all is then as it is for a player who leaves
 // out the f and watches until the result comes up. Returns that player.
 fn Player.skip_with(edit self, keys: Str) -> Player {
-  var watcher = Player { app: @app, session: ui.Session.new((80, 24)) }
-  _ = watcher.screen()
+  var watcher = Player.at_start(app: @app)
   watcher.press(keys)
   while not watcher.shows("reached the ramp") { watcher.wait(1) }
 
@@ -447,7 +363,7 @@ test "in practice, f skips the wait after the old cow has landed" {
   player.wait(1)
   expect player.app.crossing.ticks == 353 and player.shows("1 waiting 95 swimming")
   expect player.app.crossing.cow().state == :landed
-  expect player.screen().lines()[22] == "It's up to the herd now. Press f to skip to the result."
+  expect player.advice() == "It's up to the herd now. Press f to skip to the result."
 
   _ = player.skip_with("")
   expect player.shows("Old cow 1 0 0 Adults 82 1 0 Calves 13 3 0")
@@ -565,8 +481,6 @@ test "both forms of the help mention f, and fit between the status line and the 
   expect over_river.contains("╭ The Living Breakwater") and over_river.contains("╯")
   expect not over_river.contains("…")
 }
-
-fn Player.advice(edit self) -> Text { @screen().lines()[22] }
 
 const hold_at_gap = "A gap! Those behind it hesitate (?) and drift. Hold (space) for them."
 
