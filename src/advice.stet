@@ -180,7 +180,7 @@ pub fn what_comes_next(journey: Migration, animals: [Animal]) -> Text {
   }
 
   if journey.ends_with(animals) { return "Press r to try again, or n to end the migration." }
-  adults = outcome.tally_of(animals, :adult).landed
-  calves = outcome.tally_of(animals, :calf).landed
+  adults = herd.tally_of(animals, :adult).landed
+  calves = herd.tally_of(animals, :calf).landed
   "Press r to try again, or n to go on with {outcome.head_count(adults, calves)}."
 }

@@ -225,7 +225,7 @@ fn calves_saved(start: Crossing, key: Arrow?) -> Int {
   press(edit crossing, key, 30)
   press(edit crossing, :up)
   ended = skip.to_result(crossing) else panic("it has no result")
-  outcome.tally_of(ended.animals, :calf).landed
+  herd.tally_of(ended.animals, :calf).landed
 }
 
 // The keys that a player might press on reading these words. With no arrow, the key is space.

@@ -35,7 +35,7 @@ pub fn result(animals: [Animal], stream: River) {
       style: Style { dim: true },
     )
     for kind in Kind.all {
-      tally = outcome.tally_of(animals, kind)
+      tally = herd.tally_of(animals, kind)
       ui.label(table_row(kind_title(kind), "{tally.landed}", "{tally.swept}", "{tally.waiting}"))
     }
 
@@ -52,7 +52,7 @@ table what_is_hard(stage: Stage) -> Str {
   2 => "The water is fast here. The calves need a dense column to shelter them."
 }
 
-pub fn arrival(journey: Migration) {
+pub fn opening_card(journey: Migration) {
   stream = journey.arrival.stream
   newborn = migration.newborn_at(journey.stage).map(number => herd.calf_names[number])
   title = "The {stream.name}, river {journey.stage + 1} of {river.route.size}"
@@ -74,14 +74,14 @@ fn leg_row(title: Str, kind: Str, landed: Str, swept: Str, waiting: Str, note: S
 }
 
 fn leg_rows(leg: Leg, stream: River) {
-  cow_landed = outcome.tally_of(leg.animals, :old_cow).landed > 0
+  cow_landed = herd.tally_of(leg.animals, :old_cow).landed > 0
   rows: [(Str, Kind, Str); 2] = [
     (stream.name, :adult, if cow_landed { "Old cow landed" } else { "Old cow washed up" }),
     ("", :calf, leg.tries.with_noun("try", "tries")),
   ]
 
   for (title, kind, note) in rows {
-    Tally { landed, swept, waiting, .. } = outcome.tally_of(leg.animals, kind)
+    Tally { landed, swept, waiting, .. } = herd.tally_of(leg.animals, kind)
     ui.label(leg_row(title, kind_title(kind), "{landed}", "{swept}", "{waiting}", note))
   }
 }
@@ -94,13 +94,13 @@ fn names_in(state: State, leg: Leg) -> List<Text> {
     .map(calf => Text(herd.calf_names[calf.number]))
 }
 
-pub fn ending(journey: Migration) {
+pub fn last_card(journey: Migration) {
   proved require journey.has_ended()
 
   last = journey.legs[journey.stage]
   last_name = river.route[journey.stage].name
-  adults = outcome.tally_of(last.animals, :adult).landed
-  calves = outcome.tally_of(last.animals, :calf).landed
+  adults = herd.tally_of(last.animals, :adult).landed
+  calves = herd.tally_of(last.animals, :calf).landed
   stars = "★".repeat(journey.stars()) + "☆".repeat(3 - journey.stars())
   verdict = if journey.legs.size == river.route.size {
     "{outcome.head_count(adults, calves)} came through."

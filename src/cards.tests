@@ -22,14 +22,14 @@ fn animal_with(kind: Kind, fate: Fate) -> Animal {
   }
 }
 
-type Card = result(List<Animal>) | ending(Migration)
+type Card = result(List<Animal>) | last_card(Migration)
 
 fn screen_with(card: Card) -> Text {
   var session = ui.Session.new((80, 24))
   frame = session.render((edit provider) => with ui.View = edit provider {
     ui.overlay(:center, () => match card {
       :result(animals) => result(animals, river.mara)
-      :ending(journey) => ending(journey)
+      :last_card(journey) => last_card(journey)
     })
   })
 
@@ -112,7 +112,7 @@ test "the last card gives each river's fates, and says what became of each calf"
     else => :landed
   })
 
-  expect words_on(:ending(journey))
+  expect words_on(:last_card(journey))
     == [
       "★☆☆ 79 adults and 11 calves came through.",
       "landed washed up left",
@@ -132,7 +132,7 @@ test "the last card gives each river's fates, and says what became of each calf"
     :landed
   })
 
-  expect words_on(:ending(luckier)).starts_with("★★☆ 79 adults and 12 calves came through.")
+  expect words_on(:last_card(luckier)).starts_with("★★☆ 79 adults and 12 calves came through.")
 }
 
 // What becomes of an animal in a migration that gets that far.
@@ -155,7 +155,7 @@ fn counts(destinies: [Destiny], stage: Int) -> Text {
 }
 
 // Works the card out from the destinies alone. The adults take turns at those in `kinds_of_adult`.
-fn expect_true_ending(cow_lands: [Bool; 3], kinds_of_adult: [Destiny], drawn: [Destiny]) {
+fn expect_true_last_card(cow_lands: [Bool; 3], kinds_of_adult: [Destiny], drawn: [Destiny]) {
   adults = List.filled_by(87, number => kinds_of_adult[number % kinds_of_adult.size])
 
   // A calf can't drop out before it's born.
@@ -195,7 +195,7 @@ fn expect_true_ending(cow_lands: [Bool; 3], kinds_of_adult: [Destiny], drawn: [D
     }
   }
 
-  expect words_on(:ending(journey))
+  expect words_on(:last_card(journey))
     == "{verdict} landed washed up left {(rows + safe + dropped).join(" ")}"
 }
 
@@ -214,14 +214,18 @@ test "the last card counts every animal at each river, and names each calf that 
   adults: [Destiny; 2],
   calves: [Destiny; 16],
 ) {
-  expect_true_ending(cow_lands, adults, calves)
+  expect_true_last_card(cow_lands, adults, calves)
 }
 
 test "the last card's stars go by the calves at the Mara's ramp, even if no adult is with them" {
   saved = each(0..=16)
   calves =
     List.filled_by(16, number => if number < saved { Destiny.gets_through } else { :washes_up(2) })
-  expect_true_ending([true; 3], [each(Destiny.gets_through, :washes_up(2), :washes_up(1))], calves)
+  expect_true_last_card(
+    [true; 3],
+    [each(Destiny.gets_through, :washes_up(2), :washes_up(1))],
+    calves,
+  )
 }
 
 test "the tallest last cards fit on the smallest screen" {
@@ -239,7 +243,7 @@ test "the tallest last cards fit on the smallest screen" {
   var calves = [each(destinies); 16]
   for number, destiny in destinies { calves[9 + number] = destiny }
 
-  expect_true_ending([false; 3], destinies, calves)
+  expect_true_last_card([false; 3], destinies, calves)
 }
 
 // The other tests read a card's words, whatever spaces part them.
@@ -259,6 +263,6 @@ test "on both cards, each count lines up under its heading" {
     "Sand River  Adults       0          0    87    Old cow washed up",
     "            Calves       0         12     0    1 try",
   ] {
-    expect screen_with(:ending(journey)).contains("│ {row} ")
+    expect screen_with(:last_card(journey)).contains("│ {row} ")
   }
 }

@@ -212,13 +212,13 @@ pub fn takes_over(cow: Animal, beast: Animal, stream: River) -> Bool {
 }
 
 pub spec fn Tally.is_true_of(self, animals: [Animal]) -> Bool {
-  @waiting == head_count(animals, :waiting)
-    and @swimming == head_count(animals, :swimming)
-    and @landed == head_count(animals, :landed)
-    and @swept == head_count(animals, :swept)
+  @waiting == number_in_state(animals, :waiting)
+    and @swimming == number_in_state(animals, :swimming)
+    and @landed == number_in_state(animals, :landed)
+    and @swept == number_in_state(animals, :swept)
 }
 
-spec fn head_count(animals: [Animal], state: State) -> Int {
+spec fn number_in_state(animals: [Animal], state: State) -> Int {
   animals.count(beast => beast.state == state)
 }
 
@@ -237,4 +237,29 @@ pub fn tally(animals: [Animal]) -> Tally {
 pub proof fn same_calves(animals: [Animal], others: [Animal]) {
   require is_same_herd(animals, others)
   claim animals.count(beast => beast.kind == :calf) == others.count(beast => beast.kind == :calf)
+}
+
+pub spec fn number_of(animals: [Animal], kind: Kind, state: State) -> Int {
+  animals.count(beast => beast.kind == kind and beast.state == state)
+}
+
+// The result has no column for swimmers. Once there are none, the other three leave nobody out.
+pub proof fn leaves_nobody_out(animals: [Animal]) {
+  require every beast in animals { beast.state != :swimming }
+
+  claim shown(tally_of(animals, :old_cow))
+      + shown(tally_of(animals, :adult))
+      + shown(tally_of(animals, :calf))
+    == animals.size
+}
+
+spec fn shown(tally: Tally) -> Int { tally.landed + tally.swept + tally.waiting }
+
+pub fn tally_of(animals: [Animal], kind: Kind) -> Tally {
+  claim result.waiting == number_of(animals, kind, :waiting)
+  claim result.swimming == number_of(animals, kind, :swimming)
+  claim result.landed == number_of(animals, kind, :landed)
+  claim result.swept == number_of(animals, kind, :swept)
+
+  tally(animals.filter(beast => beast.kind == kind))
 }

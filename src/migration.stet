@@ -97,7 +97,7 @@ pub fn Migration.stars(self) -> Size {
   }
 
   mara = @legs.get(river.route.size - 1) else return 0
-  match outcome.tally_of(mara.animals, :calf).landed {
+  match herd.tally_of(mara.animals, :calf).landed {
     0..=5 => 0
     6..=11 => 1
     12..=15 => 2

@@ -1,7 +1,6 @@
 import ./animal { Kind, State }
 import ./helpers { past_sand_river, played, press, suppose }
 import ./herd { Tally }
-import ./outcome
 
 fn name_of(beast: Animal) -> Str {
   if beast.kind is :calf { herd.calf_names[beast.number] } else { "" }
@@ -23,7 +22,7 @@ test "a migration starts at the Sand River with the same herd as practice does" 
 test "those that washed up drop out, and two calves are born on the way to the Grumeti" {
   journey = past_sand_river()
   sand = journey.legs[0].animals
-  expect outcome.tally_of(sand, :adult) == Tally { waiting: 0, swimming: 0, landed: 86, swept: 1 }
+  expect herd.tally_of(sand, :adult) == Tally { waiting: 0, swimming: 0, landed: 86, swept: 1 }
   expect calves(sand, :swept) == "Bahati Lulu" and sand[0].state == :landed
 
   expect journey.arrival.stream == river.River { ..river.grumeti, adults: 86, calves: 12 }
@@ -35,7 +34,7 @@ test "those that washed up drop out, and two calves are born on the way to the G
 test "when four of the boldest are lost, the next four step up" {
   journey = past_sand_river(walk: 30)
   sand = journey.legs[0].animals
-  expect outcome.tally_of(sand, :calf).landed == 12
+  expect herd.tally_of(sand, :calf).landed == 12
   expect adults(sand)
       .filter(beast => not beast.goes_on())
       .map(beast => (beast.threshold, beast.state))

@@ -11,31 +11,6 @@ pub table Rating | stars: Str | verdict: Str {
   never_started  | "☆☆☆"      | "The calves never left the bank."
 }
 
-spec fn number_of(animals: [Animal], kind: Kind, state: State) -> Int {
-  animals.count(beast => beast.kind == kind and beast.state == state)
-}
-
-// The result has no column for swimmers. Once there are none, the other three leave nobody out.
-pub proof fn leaves_nobody_out(animals: [Animal]) {
-  require every beast in animals { beast.state != :swimming }
-
-  claim shown(tally_of(animals, :old_cow))
-      + shown(tally_of(animals, :adult))
-      + shown(tally_of(animals, :calf))
-    == animals.size
-}
-
-spec fn shown(tally: Tally) -> Int { tally.landed + tally.swept + tally.waiting }
-
-pub fn tally_of(animals: [Animal], kind: Kind) -> Tally {
-  claim result.waiting == number_of(animals, kind, :waiting)
-  claim result.swimming == number_of(animals, kind, :swimming)
-  claim result.landed == number_of(animals, kind, :landed)
-  claim result.swept == number_of(animals, kind, :swept)
-
-  herd.tally(animals.filter(beast => beast.kind == kind))
-}
-
 pub fn rate(animals: [Animal]) -> Rating {
   // The verdict never says of every calf what isn't so of one.
   claim (result == :none_lost)
@@ -44,12 +19,12 @@ pub fn rate(animals: [Animal]) -> Rating {
     every beast in animals { beast.kind != :calf or beast.state == :waiting }
   }
 
-  spec saved = number_of(animals, :calf, :landed)
+  spec saved = herd.number_of(animals, :calf, :landed)
   spec born = animals.count(beast => beast.kind == :calf)
   claim (result is :none_lost | :most_saved) == (saved * 4 >= born * 3)
   claim (result is :few_saved | :never_started) == (saved * 3 < born)
 
-  calves = tally_of(animals, :calf)
+  calves = herd.tally_of(animals, :calf)
   count = animals.count(beast => beast.kind == :calf)
   if calves.landed == count { return :none_lost }
   if calves.waiting == count { return :never_started }
@@ -60,7 +35,7 @@ pub fn rate(animals: [Animal]) -> Rating {
 // Names the calves that are in `state`, and says how far below the ramp each one washed up.
 pub fn calves_in(state: State, animals: [Animal], stream: River) -> List<Text> {
   proved require herd.has_names_for(animals)
-  claim result.size == number_of(animals, :calf, state)
+  claim result.size == herd.number_of(animals, :calf, state)
 
   var names = List<Text>()
   calves = animals.filter(beast => beast.kind == :calf)

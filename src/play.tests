@@ -1,6 +1,7 @@
 // Whole crossings, led by a scripted player, to check that leading well is what pays.
 import ./crossing { Crossing }
 import ./helpers { Move, TicksUpTo60, press, wait }
+import ./herd
 import ./migration { Migration }
 import ./outcome
 import ./river { River }
@@ -73,7 +74,7 @@ fn calves_brought_through(seed: u32) -> Int {
   while not journey.has_ended() { journey.accept(lead_from(journey.arrival, Plan {}).animals) }
 
   expect journey.legs.size == 3
-  outcome.tally_of(journey.legs[2].animals, :calf).landed
+  herd.tally_of(journey.legs[2].animals, :calf).landed
 }
 
 test "with no retries, a good leader brings two thirds of the calves through the migration" {

@@ -5,7 +5,6 @@ import ./crossing { Crossing }
 import ./heading { Arrow }
 import ./helpers { back_from_false_start, back_from_leading, opening, press }
 import ./herd { Tally }
-import ./outcome
 import ./river { River }
 
 // Presses one last key, and waits until the river is empty.
@@ -14,7 +13,7 @@ fn finish(edit crossing: Crossing, arrow: Arrow?) {
   while crossing.tally().swimming > 0 { crossing.tick() }
 }
 
-fn fates(crossing: Crossing, kind: Kind) -> Tally { outcome.tally_of(crossing.animals, kind) }
+fn fates(crossing: Crossing, kind: Kind) -> Tally { herd.tally_of(crossing.animals, kind) }
 
 test "a column whose line goes over crosses without her, while she stays on the bank" {
   var crossing = back_from_leading(river.mara)

@@ -55,10 +55,10 @@ fn draw(app: App) {
   keys_line(app)
   match app.screen() {
     :help => ui.overlay(:center, () => cards.help(is_migration: app.mode is :migration(_)))
-    :opening_card(journey) => ui.overlay(:center, () => cards.arrival(journey))
+    :opening_card(journey) => ui.overlay(:center, () => cards.opening_card(journey))
     :river => {}
     :result => ui.overlay(:center, () => cards.result(app.crossing.animals, app.crossing.stream))
-    :last_card(journey) => ui.overlay(:center, () => cards.ending(journey))
+    :last_card(journey) => ui.overlay(:center, () => cards.last_card(journey))
   }
 }
 
