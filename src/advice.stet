@@ -3,8 +3,6 @@ import ./animal { Animal }
 import ./crossing { Crossing }
 import ./herd
 import ./holding
-import ./migration { Migration }
-import ./outcome
 import ./steering
 
 pub table Advice | words: Str                                        | is_urgent: Bool {
@@ -22,7 +20,6 @@ pub table Advice | words: Str                                        | is_urgent
   spent          | "The old cow is spent, and the river has her."    | true
   watch          | "It's up to the herd now."                        | false
   watch_or_skip  | "It's up to the herd now. Press f to skip to the result." | false
-  over           | "Press r to try this crossing again, or n for the next river." | false
 }
 
 // A shorter slant than this leaves the column fighting the current.
@@ -147,12 +144,12 @@ spec fn is_true_of(advice: Advice, crossing: Crossing) -> Bool {
     :spent => cow.state == :swimming and cow.stamina == 0
     :watch => cow.state == :waiting and has_column and not has_short_line
     :watch_or_skip => cow.state is :landed | :swept and has_column
-    :over => crossing.is_settled()
   }
 }
 
-pub fn advise(crossing: Crossing) -> Advice {
-  claim is_true_of(result, crossing)
+// There's no advice once the crossing is over.
+pub fn advise(crossing: Crossing) -> Advice? {
+  claim if result is some(advice) { is_true_of(advice, crossing) } else { crossing.is_settled() }
 
   // She's always told to hold where that would work, and otherwise what to do instead.
   claim if is_seen_in_shallows(crossing) {
@@ -165,22 +162,10 @@ pub fn advise(crossing: Crossing) -> Advice {
 
   cow = crossing.cow()
   if cow.is_out() {
-    return if crossing.is_over() { :over } else { :watch_or_skip }
+    return if crossing.is_over() { none } else { :watch_or_skip }
   }
 
   if cow.state is :swimming and cow.is_spent() { return :spent }
   has_column = crossing.animals.any(beast => beast.is_following())
   if has_column { with_column(crossing) } else { without_column(crossing) }
-}
-
-// In a migration, this takes the place of the words for `:over`.
-pub fn what_comes_next(journey: Migration, animals: [Animal]) -> Text {
-  if journey.has_ended() {
-    return "Press r to start this herd again, or n for the next herd."
-  }
-
-  if journey.ends_with(animals) { return "Press r to try again, or n to end the migration." }
-  adults = herd.tally_of(animals, :adult).landed
-  calves = herd.tally_of(animals, :calf).landed
-  "Press r to try again, or n to go on with {outcome.head_count(adults, calves)}."
 }

@@ -4,7 +4,7 @@ import ./river
 import ./skip
 
 // Ticks until the advice changes, and returns the new advice.
-fn next_advice(edit crossing: Crossing) -> Advice {
+fn next_advice(edit crossing: Crossing) -> Advice? {
   before = advise(crossing)
   for _ in 0..1000 {
     crossing.tick()
@@ -13,6 +13,8 @@ fn next_advice(edit crossing: Crossing) -> Advice {
 
   advise(crossing)
 }
+
+fn words_for(crossing: Crossing) -> Text { advise(crossing)?.words else panic("there's no advice") }
 
 fn coached_into_water() -> Crossing {
   var crossing = Crossing.new(river.sand, 1)
@@ -30,11 +32,11 @@ test "a player who does as advised gets most of the calves over" {
   var crossing = coached_into_water()
   while not crossing.is_over() {
     press(edit crossing, none)
-    if advise(crossing) is :lead | :swim_on { press(edit crossing, :up) }
+    if advise(crossing) is some(:lead | :swim_on) { press(edit crossing, :up) }
     crossing.tick()
   }
 
-  expect advise(crossing) == :over
+  expect advise(crossing) is none
   expect crossing.animals.count(beast => beast.kind == :calf and beast.state == :landed) >= 9
 }
 
@@ -72,7 +74,7 @@ test "once she's out, the player is told to watch or skip until the last swimmer
   while not crossing.cow().is_out() { crossing.tick() }
 
   expect advise(crossing) == :watch_or_skip and crossing.tally().swimming > 0
-  expect next_advice(edit crossing) == :over and crossing.tally().swimming == 0
+  expect next_advice(edit crossing) is none and crossing.tally().swimming == 0
 }
 
 // She leads the boldest out, and then swims back to the bank.
@@ -143,7 +145,7 @@ fn nearly_over() -> Crossing {
   var crossing = coached_into_water()
   while crossing.cow().place.y < 21_000 {
     press(edit crossing, none)
-    if advise(crossing) is :lead | :swim_on { press(edit crossing, :up) }
+    if advise(crossing) is some(:lead | :swim_on) { press(edit crossing, :up) }
     crossing.tick()
   }
 
@@ -180,9 +182,9 @@ test "a leader who goes in unseen, and then does as advised, isn't left to hold 
   while crossing.tally().swimming < 2 and advise(crossing) != :spent {
     press(edit crossing, none)
     match advise(crossing) {
-      :go_upstream => press(edit crossing, :left)
-      :plunge => press(edit crossing, :up)
-      :go_back => press(edit crossing, :down)
+      some(:go_upstream) => press(edit crossing, :left)
+      some(:plunge) => press(edit crossing, :up)
+      some(:go_back) => press(edit crossing, :down)
       else => {}
     }
 
@@ -190,22 +192,6 @@ test "a leader who goes in unseen, and then does as advised, isn't left to hold 
   }
 
   expect advise(crossing) == :lead
-}
-
-test "after a crossing, the line counts those that would go on, or says that it's the end" {
-  (adults, calves, words) = each(
-    (87, 12, "go on with 87 adults and 12 calves"),
-    (1, 1, "go on with 1 adult and 1 calf"),
-    (2, 0, "go on with 2 adults and 0 calves"),
-    (0, 12, "end the migration"),
-  )
-  journey = Migration.new(1)
-  animals = journey.arrival.animals.map(beast => {
-    is_over = beast.number < if beast.kind is :calf { calves } else { adults }
-    Animal { ..beast, state: if is_over { :landed } else { :waiting } }
-  })
-
-  expect what_comes_next(journey, animals) == "Press r to try again, or n to {words}."
 }
 
 // She plunges at the Mara and swims on without a pause, until she's told of a gap.
@@ -236,7 +222,7 @@ fn keys_offered(words: Str) -> List<Arrow?> {
 
 test "each thing that she's told to do at a gap saves more calves than ignoring it does" {
   crossing = at_gap(each(1..=8))
-  keys = keys_offered(advise(crossing).words)
+  keys = keys_offered(words_for(crossing))
   expect not keys.is_empty()
   for key in keys {
     expect calves_saved(crossing, key) > calves_saved(crossing, :up)
@@ -280,7 +266,7 @@ test "however she's steered in the water, the words say to hold only where holdi
     for _ in 0..move.pause {
       press(edit crossing, move.arrow, 10)
       if crossing.cow().state != :swimming { continue }
-      words = advise(crossing).words
+      words = words_for(crossing)
       if words.contains("Hold") { expect holding_helps(crossing) }
       if words.contains("Don't wait") { expect not holding_helps(crossing) }
     }

@@ -17,7 +17,7 @@ pub type App {
   // The try that's being played.
   pub readonly crossing: Crossing,
   // The advice can take 100 ticks to work out, which is too slow to do for each key that's pressed.
-  pub readonly advice: Advice,
+  pub readonly advice: Advice?,
   // The river's card is shown, and the game waits, for as long as the herd is arriving.
   is_arriving: Bool = false,
   // The help is shown for as long as the game is paused.
@@ -68,7 +68,7 @@ pub fn App.allows(self, action: Action) -> Bool {
 }
 
 // The advice doesn't go by her heading, so it's still right after a key has changed that.
-fn advice_for(crossing: Crossing) -> Advice { advice.advise(crossing.held()) }
+fn advice_for(crossing: Crossing) -> Advice? { advice.advise(crossing.held()) }
 
 fn at_stage(stage: Stage, seed: u32) -> App {
   crossing = Crossing.new(river.route[stage], seed)

@@ -1,7 +1,7 @@
 // The panels that are laid over the river.
 import extra/term_ui as ui
 import extra/tui { Run, Style }
-import ./animal { Animal, Kind, State }
+import ./animal { Animal, Kind }
 import ./herd { Tally }
 import ./migration { Leg, Migration }
 import ./outcome
@@ -28,8 +28,7 @@ fn roll_call(names: [Text], title: Str, style: Style) {
 pub fn result(animals: [Animal], stream: River) {
   proved require herd.has_names_for(animals)
 
-  rating = outcome.rate(animals)
-  ui.panel("{rating.stars} {rating.verdict}", width: :fixed(card_width), padding: (1, 0), () => {
+  ui.panel(outcome.crossing_title(animals), width: :fixed(card_width), padding: (1, 0), () => {
     ui.label(
       table_row("", "reached the ramp", "washed up farther down", "left on the bank"),
       style: Style { dim: true },
@@ -40,9 +39,9 @@ pub fn result(animals: [Animal], stream: River) {
     }
 
     ui.separator()
-    roll_call(outcome.calves_in(:landed, animals, stream), "At the ramp", scene.calf_style)
-    roll_call(outcome.calves_in(:swept, animals, stream), "Washed up", scene.swept_style)
-    roll_call(outcome.calves_in(:waiting, animals, stream), "Left behind", Style { bold: true })
+    roll_call(outcome.calves_in(:landed, animals), "At the ramp", scene.calf_style)
+    roll_call(outcome.calves_in(:swept, animals, stream.ramp_end), "Washed up", scene.swept_style)
+    roll_call(outcome.calves_in(:waiting, animals), "Left behind", Style { bold: true })
   })
 }
 
@@ -86,38 +85,26 @@ fn leg_rows(leg: Leg, stream: River) {
   }
 }
 
-fn names_in(state: State, leg: Leg) -> List<Text> {
-  proved require herd.has_names_for(leg.animals)
-
-  leg.animals
-    .filter(beast => beast.kind == :calf and beast.state == state)
-    .map(calf => Text(herd.calf_names[calf.number]))
-}
-
 pub fn last_card(journey: Migration) {
   proved require journey.has_ended()
 
-  last = journey.legs[journey.stage]
-  last_name = river.route[journey.stage].name
-  adults = herd.tally_of(last.animals, :adult).landed
-  calves = herd.tally_of(last.animals, :calf).landed
-  stars = "★".repeat(journey.stars()) + "☆".repeat(3 - journey.stars())
-  verdict = if journey.legs.size == river.route.size {
-    "{outcome.head_count(adults, calves)} came through."
-  } else {
-    "The migration ended at the {last_name}. No adult reached the ramp."
-  }
-
-  ui.panel("{stars} {verdict}", width: :fixed(card_width), padding: (1, 0), () => {
+  ui.panel(outcome.migration_title(journey), width: :fixed(card_width), padding: (1, 0), () => {
     ui.label(leg_row("", "", "landed", "washed up", "left", ""), style: Style { dim: true })
     for stage, leg in journey.legs { leg_rows(leg, river.route[stage]) }
 
     ui.separator()
-    roll_call(names_in(:landed, last), "At the {last_name}'s ramp", scene.calf_style)
+    at_ramp = outcome.calves_in(:landed, journey.legs[journey.stage].animals)
+    roll_call(at_ramp, "At the {river.route[journey.stage].name}'s ramp", scene.calf_style)
     for stage, leg in journey.legs {
       name = river.route[stage].name
-      roll_call(names_in(:swept, leg), "Washed up at the {name}", scene.swept_style)
-      roll_call(names_in(:waiting, leg), "Left at the {name}", Style { bold: true })
+      roll_call(
+        outcome.calves_in(:swept, leg.animals),
+        "Washed up at the {name}",
+        scene.swept_style,
+      )
+      roll_call(outcome.calves_in(:waiting, leg.animals), "Left at the {name}", Style {
+        bold: true,
+      })
     }
   })
 }

@@ -1,4 +1,5 @@
 // The cards are read back from the screen, and set beside a herd with any mix of fates.
+import ./animal { State }
 import ./helpers { past_sand_river, suppose }
 import ./river { Place }
 
@@ -8,6 +9,8 @@ type Calves = List<Fate> where 1 <= it.size <= river.max_calves
 
 const names =
   "Amani Bahati Chui Dogo Enzi Furaha Gumba Hodari Imara Jua Kito Lulu Mvua Nuru Pendo Radi"
+
+const star_rows = ["☆☆☆", "★☆☆", "★★☆", "★★★"]
 
 fn animal_with(kind: Kind, fate: Fate) -> Animal {
   beast = Animal { kind, threshold: 1, place: Place { x: 0, y: 0 }, stamina: 0 }
@@ -68,7 +71,7 @@ fn expect_true_card(cow: Fate, adults: [Fate], calves: [Fate]) {
 
   rating = outcome.rate(animals)
   var lines: List<Text> = [
-    "{rating.stars} {rating.verdict}",
+    "{star_rows[rating.stars]} {rating.verdict}",
     "reached the ramp washed up farther down left on the bank",
     row("Old cow", [cow]),
     row("Adults", adults),
@@ -187,7 +190,7 @@ fn expect_true_last_card(cow_lands: [Bool; 3], kinds_of_adult: [Destiny], drawn:
     adults_over = adults.count(its => its.at(stage) == :landed)
     calves_over = born.count(its => its.at(stage) == :landed)
     if stage == 2 {
-      stars = ["☆☆☆", "★☆☆", "★★☆", "★★★"][[6, 12, 16].count(least => calves_over >= least)]
+      stars = star_rows[[6, 12, 16].count(least => calves_over >= least)]
       verdict = "{stars} {outcome.head_count(adults_over, calves_over)} came through."
     } else if adults_over == 0 {
       verdict = "☆☆☆ The migration ended at the {title}. No adult reached the ramp."

@@ -105,10 +105,10 @@ test "calves with too few adults to shelter them are swept away" {
 
 test "the distances in the result stand, though those that washed up go on jostling" {
   var crossing = lead(river.mara, 2, Plan { slant: -10_000 })
-  washed_up = outcome.calves_in(:swept, crossing.animals, crossing.stream)
+  washed_up = outcome.calves_in(:swept, crossing.animals, crossing.stream.ramp_end)
   expect washed_up.size == river.mara.calves
   wait(edit crossing, 600)
-  expect outcome.calves_in(:swept, crossing.animals, crossing.stream) == washed_up
+  expect outcome.calves_in(:swept, crossing.animals, crossing.stream.ramp_end) == washed_up
 }
 
 test "however she's steered, the crossing ends once she goes over, and its result stands" (

@@ -1,12 +1,12 @@
 // What the screen shows, and what each key does.
 import extra/term_ui as ui
 import extra/tui { Key, Style }
-import ./advice
 import ./animal { Kind }
 import ./app { App }
 import ./cards
 import ./crossing { Crossing }
 import ./heading { Arrow }
+import ./outcome
 import ./river
 import ./scene
 
@@ -85,16 +85,11 @@ fn status_line(crossing: Crossing) {
 }
 
 fn advice_line(app: App) {
-  tip = app.advice
-  words: Text = match app.mode {
-    :migration(journey) if tip is :over => advice.what_comes_next(journey, app.crossing.animals)
-    else => tip.words
+  match app.advice {
+    some(tip) if tip.is_urgent => ui.label(tip.words, style: Style { color: :yellow, bold: true })
+    some(tip) => ui.label(tip.words)
+    none => ui.label(outcome.what_comes_next(app.mode, app.crossing.animals))
   }
-
-  ui.label(words, style: Style {
-    color: if tip.is_urgent { :yellow } else { :usual },
-    bold: tip.is_urgent,
-  })
 }
 
 // With the longest herd number, this just fits.

@@ -64,7 +64,9 @@ test "the line under the river is up to date after every key and every tick" {
   for (keys, ticks) in moves {
     player.press(keys)
     for _ in 0..ticks {
-      expect player.advice() == advice.advise(player.app.crossing).words
+      fresh = advice.advise(player.app.crossing)?.words
+        else "Press r to try this crossing again, or n for the next river."
+      expect player.advice() == fresh
       player.wait(1)
     }
   }
