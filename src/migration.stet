@@ -23,19 +23,28 @@ pub type Migration {
   claim @stage <= @legs.size <= @stage + 1
   claim every leg in @legs { herd.has_names_for(leg.animals) }
   claim herd.is_gathered(@arrival.animals) and @arrival.ticks == 0
-  claim @arrival.stream.adults <= 87 and @arrival.stream.calves <= 12 + 2 * @stage
+  claim @arrival.stream.adults <= ever_in_herd(:adult, @stage)
+  claim @arrival.stream.calves <= ever_in_herd(:calf, @stage)
   // Whoever set out or was born is counted exactly once, and nobody else is counted at all.
   claim every kind: Kind, number: Int {
     @times_with_herd(kind, number) + @legs.sum(leg => times_dropped(leg.animals, kind, number))
       == Int(0 <= number < ever_in_herd(kind, @stage))
   }
 
+// How many of a kind have set out or been born, by the time that the herd comes to this river. It
+// sets out with 87 adults and 12 calves, and 2 are born on the way to each later river. The numbers
+// are written out here so that the claims check `river.sand` and `newborn_at` against them.
 spec fn ever_in_herd(kind: Kind, stage: Int) -> Int {
   match kind {
     :old_cow => 1
     :adult => 87
     :calf => 12 + 2 * stage
   }
+}
+
+// Calves are numbered in order of birth, so these are the ones born on the way to this river.
+spec fn is_newborn(number: Int, stage: Int) -> Bool {
+  ever_in_herd(:calf, stage - 1) <= number < ever_in_herd(:calf, stage)
 }
 
 spec fn has_dropped_out(beast: Animal) -> Bool {
@@ -74,6 +83,10 @@ pub fn Migration.has_ended(self) -> Bool { @legs.size > @stage }
 
 // The numbers of the calves that are born on the way to this river.
 pub fn newborn_at(stage: Stage) -> List<Size> {
+  claim every number: Int {
+    result.count(born => born == number) == Int(stage > 0 and is_newborn(number, stage))
+  }
+
   match stage {
     0 => []
     1 => [12, 13]
@@ -141,18 +154,15 @@ pub fn Migration.accept(edit self, animals: [Animal]) {
   // Nobody but the old cow and the newborn comes to the next river without reaching this ramp.
   claim if not @has_ended() {
     every beast in @arrival.animals {
-      (beast.kind == :calf and beast.number >= 10 + 2 * @stage) or any was in animals {
+      (beast.kind == :calf and is_newborn(beast.number, @stage)) or any was in animals {
         (was.kind == :old_cow or was.state == :landed) and herd.arrives_as(was, beast)
       }
     }
   }
 
-  prove every kind: Kind, number: Int {
-    herd.times_in(@arrival.animals, kind, number)
-      == times_through(animals, kind, number) + times_dropped(animals, kind, number)
-  } by {
-    leaves_nobody_out(@arrival.animals, animals, kind, number)
-  }
+  // These two lemmas keep the count of the herd true, and let the survivors be gathered again.
+  proof leaves_nobody_out(@arrival.animals, animals)
+  proof survivors_make_a_herd(@arrival.animals, animals)
 
   @legs.push(Leg { animals, tries: @tries })
   if @ends_with(animals) { return }
@@ -161,29 +171,35 @@ pub fn Migration.accept(edit self, animals: [Animal]) {
   @tries = 1
   var rng = random.stream(@seed, @stage)
   survivors = animals.filter(beast => beast.goes_on())
-  prove animals.count(beast => beast.kind == :calf) == @arrival.stream.calves by {
-    herd.same_calves(@arrival.animals, animals)
-  }
-
-  prove survivors.count(beast => beast.kind == :calf) <= @arrival.stream.calves
-  prove survivors.size - survivors.count(beast => beast.kind == :calf) <= 1 + @arrival.stream.adults
-  prove herd.is_herd(survivors)
-  prove every kind: Kind, number: Int {
-    herd.times_in(survivors, kind, number) == times_through(animals, kind, number)
-  }
-
-  prove every number: Int {
-    newborn_at(@stage).count(born => born == number)
-      == Int(10 + 2 * @stage <= number < 12 + 2 * @stage)
-  }
-
   @arrival =
     Crossing.of(river.route[@stage], herd.regather(survivors, newborn_at(@stage), edit rng))
 }
 
 // Each animal that came to a river either got through it or dropped out there.
-proof fn leaves_nobody_out(arrived: [Animal], ended: [Animal], kind: Kind, number: Int) {
+proof fn leaves_nobody_out(arrived: [Animal], ended: [Animal]) {
   require herd.is_same_herd(arrived, ended) and every beast in ended { beast.state != :swimming }
-  claim herd.times_in(arrived, kind, number)
-    == times_through(ended, kind, number) + times_dropped(ended, kind, number)
+  claim every kind: Kind, number: Int {
+    herd.times_in(arrived, kind, number)
+      == times_through(ended, kind, number) + times_dropped(ended, kind, number)
+  }
+}
+
+// Those that go on are fit to be gathered at the next river.
+proof fn survivors_make_a_herd(arrived: [Animal], ended: [Animal]) {
+  require herd.is_herd(arrived) and herd.is_same_herd(arrived, ended)
+
+  spec survivors = ended.filter(beast => beast.goes_on())
+  spec calves = survivors.count(beast => beast.kind == :calf)
+  spec calves_before = arrived.count(beast => beast.kind == :calf)
+
+  // They're just those that got through, with the old cow still first.
+  claim herd.is_herd(survivors)
+  claim every kind: Kind, number: Int {
+    herd.times_in(survivors, kind, number) == times_through(ended, kind, number)
+  }
+
+  // There are no more calves or adults than before, so the next river has room for them.
+  claim calves <= calves_before and survivors.size - calves <= arrived.size - calves_before
+
+  herd.same_calves(arrived, ended)
 }
