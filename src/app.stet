@@ -1,5 +1,5 @@
 // The state of the game, which screen it's on, and what works there. It doesn't draw or read keys.
-import ./advice { Advice }
+import ./advice { Advice, advise }
 import ./crossing { Crossing }
 import ./heading { Arrow }
 import ./herd
@@ -23,7 +23,8 @@ pub type App {
   // The help is shown for as long as the game is paused.
   is_paused: Bool = false,
 }
-  claim if advice_for(@crossing) returns fresh { @advice == fresh }
+  // The saved advice is never stale. It doesn't go by her heading, so `steer` and `hold` keep it.
+  claim if advise(@crossing) returns fresh { @advice == fresh }
   claim if @mode is :migration(journey) {
     herd.is_same_herd(journey.arrival.animals, @crossing.animals) and journey.seed == @seed
   }
@@ -67,19 +68,16 @@ pub fn App.allows(self, action: Action) -> Bool {
   works_on(action, screen, is_practice: @mode is :practice(_))
 }
 
-// The advice doesn't go by her heading, so it's still right after a key has changed that.
-fn advice_for(crossing: Crossing) -> Advice? { advice.advise(crossing.held()) }
-
 fn at_stage(stage: Stage, seed: u32) -> App {
   crossing = Crossing.new(river.route[stage], seed)
-  App { seed, mode: :practice(stage), advice: advice_for(crossing), crossing }
+  App { seed, mode: :practice(stage), advice: advise(crossing), crossing }
 }
 
 fn migrating(take journey: Migration) -> App {
   proved require not journey.has_ended()
 
   crossing = journey.arrival
-  App { seed: journey.seed, advice: advice_for(crossing), crossing, mode: :migration(journey) }
+  App { seed: journey.seed, advice: advise(crossing), crossing, mode: :migration(journey) }
 }
 
 pub fn App.new(seed: u32) -> App { App { ..migrating(Migration.new(seed)), is_paused: true } }
@@ -111,7 +109,7 @@ pub fn App.tick(edit self) {
   claim @mode == old @mode
 
   @crossing.tick()
-  @advice = advice_for(@crossing)
+  @advice = advise(@crossing)
 }
 
 // The help, a river's opening card, the result or the last card.
@@ -133,7 +131,7 @@ pub fn App.skip(edit self) {
 
   if not @allows(:skip) { return }
   ended = skip.to_result(@crossing) else return
-  @advice = advice_for(ended)
+  @advice = advise(ended)
   @crossing = ended
 }
 

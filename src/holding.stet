@@ -1,8 +1,8 @@
 // What would come of it if the old cow held her place from now on. That's found by playing a copy
 // of the crossing, so it's exactly what would happen.
 import ./crossing { Crossing }
-import ./skip
 import ./steering
+import ./watching { watched }
 
 // Holding has this many ticks in which to work.
 const patience = 100
@@ -39,7 +39,7 @@ spec fn is_brought(aim: Aim, index: Size, now: Crossing, later: Crossing) -> Boo
 }
 
 spec fn has_worked_after(ticks: Int, aim: Aim, now: Crossing) -> Bool {
-  skip.watched(now.held(), ticks) is some(later)
+  watched(now.held(), ticks) is some(later)
     and any index in 0..now.animals.size { is_brought(aim, index, now, later) }
 }
 
@@ -72,7 +72,7 @@ pub fn brings_one(aim: Aim, now: Crossing) -> Bool {
 
   var later = now.held()
   for ticks in 0..patience {
-    invariant skip.watched(now.held(), ticks) == later
+    invariant watched(now.held(), ticks) == later
 
     // So if the loop runs out, holding has worked at none of the ticks.
     invariant every earlier in 1..=ticks { not has_worked_after(earlier, aim, now) }

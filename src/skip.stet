@@ -2,22 +2,11 @@
 import ./crossing { Crossing }
 import ./ending
 import ./herd
+import ./watching { watched }
 
 // She's on the near bank and isn't headed for the water, so only a key could end the crossing.
 fn is_stalled(crossing: Crossing) -> Bool {
   crossing.cow().state == :waiting and crossing.heading.across <= 0
-}
-
-// This is for claims. To a proof, it's none if the count of ticks would overflow.
-fn ticked(crossing: Crossing) -> Crossing? {
-  var next = crossing
-  next.tick()
-  next
-}
-
-// The crossing after it has been watched for this many ticks, with no key pressed.
-pub spec fn watched(start: Crossing, ticks: Int) -> Crossing? {
-  if ticks <= 0 { start } else { ticked(try watched(start, ticks - 1)) }
 }
 
 spec fn shows_result(start: Crossing, ticks: Int) -> Bool {
