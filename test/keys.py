@@ -1,6 +1,9 @@
 #!/usr/bin/env python3
 # Checks that the built program, PROGRAM, answers a burst of keys at once while the advice is one
 # that has to look ahead.
+#
+# It's in Python because it passes --river and --seed. A Stet script can't put an option after a
+# program that the environment names, short of the opt-out exec.any_program.
 import os
 import pty
 import select
