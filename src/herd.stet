@@ -234,11 +234,6 @@ pub fn tally(animals: [Animal]) -> Tally {
   }
 }
 
-pub proof fn same_calves(animals: [Animal], others: [Animal]) {
-  require is_same_herd(animals, others)
-  claim animals.count(beast => beast.kind == :calf) == others.count(beast => beast.kind == :calf)
-}
-
 pub spec fn number_of(animals: [Animal], kind: Kind, state: State) -> Int {
   animals.count(beast => beast.kind == kind and beast.state == state)
 }

@@ -200,6 +200,4 @@ proof fn survivors_make_a_herd(arrived: [Animal], ended: [Animal]) {
 
   // There are no more calves or adults than before, so the next river has room for them.
   claim calves <= calves_before and survivors.size - calves <= arrived.size - calves_before
-
-  herd.same_calves(arrived, ended)
 }
