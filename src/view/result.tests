@@ -48,3 +48,21 @@ test "the result comes up on the very tick that the last swimmer is out" {
 
   expect player.shows("reached the ramp")
 }
+
+test "README.md's first crossing ends with the card that it shows" {
+  var player = Player.new(App.new(7))
+  player.play([("\x1b[D", 50), (" ", 100), ("\x1b[A", 10), (" ", 30), ("\x1b[A", 0), ("f", 0)])
+  for row in [
+    "╭ ★★★ A living breakwater. Every calf is over. ────────────────────────────╮",
+    "│           reached the ramp   washed up farther down   left on the bank   │",
+    "│ Old cow                  1                        0                  0   │",
+    "│ Adults                  87                        0                  0   │",
+    "│ Calves                  12                        0                  0   │",
+    "│ ──────────────────────────────────────────────────────────────────────── │",
+    "│ At the ramp: Amani, Bahati, Chui, Dogo, Enzi, Furaha, Gumba, Hodari,     │",
+    "│ Imara, Jua, Kito, Lulu                                                   │",
+    "╰──────────────────────────────────────────────────────────────────────────╯",
+  ] {
+    expect player.screen().contains(row)
+  }
+}
