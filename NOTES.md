@@ -27,38 +27,28 @@
     a result, or on to another river.
 
 ## Other rules
-- An animal sees everything within a fixed distance, which is shorter at the Grumeti. Bodies don't
-  block its view.
+### The herd and the river
+- An animal sees everything within a fixed distance, which is shorter at the Grumeti. Exactly that
+  distance counts, and bodies don't block its view.
 - An animal counts only the neighbors that it can see now, and remembers none. So a rush can die out
   and leave some on the bank.
 - Once its threshold is met, an animal watches a little longer before it goes, and the timid longest.
 - The herd gathers by the old cow, and then where she last went in. It only ambles once she has left.
-- Each plunge starts a new line. An animal that goes in takes the latest, even if it goes in at the
-  same moment as she does. A swimmer keeps the line that it had, just as she left it, through any
-  number of plunges. Calves keep just downstream of their line.
-- If she turns back in the water and then goes forward again, her line stays as it is until she passes
-  its end, and then grows from where she is.
-- A swimmer changes to her latest line when she's swimming, is within its sight (exactly that distance
-  counts) and is at least as far across. It never goes back to an older one.
-- A swimmer hesitates and drifts if it gets ahead of its own line, or if a gap has cut it off from her
-  and from the ramp for three seconds. She can mend a gap by swimming into it. Nobody hesitates in the
-  last 4m. An adult that hesitates is drawn as `?`, but a calf is always `o`.
-- Her latest line is drawn as `:`, and so is each older one for as long as any swimmer keeps it.
-- Swimmers shelter each other, and close each other's gaps, whichever lines they keep.
-- Swimming is tiring, and more so in fast water or against it. A spent animal can't climb the ramp,
-  and washes up below it. Nobody drowns: whoever reaches the downstream edge washes up at once, on
-  the far bank.
-- Holding her place costs the old cow strength, and she still drifts in water that's faster than
-  she can swim.
-- Only the old cow can return to the near bank. She gets no strength back there.
-- The river rises slowly from the start of a crossing, up to a limit.
-- A crossing is over when the old cow has landed or washed up, and nobody is swimming.
-- The game runs on behind the result and the last card.
-- The result gives each calf's distance below the ramp where it washed up, wherever it's jostled later.
-- The rating counts calves at the ramp: three stars for all, two for three quarters, one for a third.
-- `r` and `n` work while the help is open, just where they would without it, and then close it.
-- Nothing is saved.
-- The game pauses while the window is smaller than 80 by 24.
+- Swimming is more tiring in fast water, or against it. Holding her place costs the old cow strength,
+  and she still drifts in water that's faster than she can swim.
+- Nobody drowns. A spent animal washes up below the ramp, and whoever reaches the downstream edge
+  washes up at once, on the far bank.
+- Only the old cow can return to the near bank.
+
+### Lines and gaps
+- A line starts where she goes in. If she turns back in the water and then passes its end, it grows
+  from where she then is.
+- An animal that goes in at the same moment as she does takes her new line. A swimmer never goes back
+  to an older one. Calves keep just downstream of their line.
+- A swimmer is cut off once a gap has parted it from her and from the ramp for three seconds. Any
+  swimmer can close a gap, whichever line it keeps, and so can she, by swimming into it.
+- A calf is always drawn as `o`, even while it hesitates.
+- Her latest line is drawn, and so is each older one for as long as any swimmer keeps it.
 
 ### The advice
 - She's seen in the shallows if she's swimming alone, less than 5m out, while the sight of her alone
@@ -75,42 +65,39 @@
 - Only once she has landed or washed up, and others still swim, does it read "It's up to the herd now.
   Press f to skip to the result."
 
-### Skipping
-- `f` plays the crossing out as if I'd pressed nothing more, and shows the result within a second, in
-  practice too. The old cow needn't be out: she carries on as she's headed, or goes on holding her place.
-- The time that's skipped counts as time passed in that try.
-- `f` does nothing while the game is paused, while any card is showing, or if watching would never
-  bring a result, because the old cow would be left standing on the near bank.
-- Both forms of the help mention `f`, and fit 80 by 24.
+### The screen
+- The result gives each calf's distance below the ramp where it washed up, wherever it's jostled later.
+- Its rating counts calves at the ramp: three stars for all, two for three quarters, one for a third.
+- The game runs on behind the result and the last card. It pauses while the window is smaller than 80
+  by 24, and in a larger one it's drawn in the middle.
+- The help can be opened over any card, and closing it brings that card back. `r` and `n` work while
+  it's open, just where they would without it, and then close it.
+- Both forms of the help mention `f`. They and the last card always fit 80 by 24.
+- Nothing is saved.
 
 ### The migration
 - The same herd number and keys give the same migration. How long I look at a card makes no difference.
-- Those washed up or left on the bank drop out for good, but the old cow always goes on.
 - Mvua and Nuru are born on the way to the Grumeti, and Pendo and Radi on the way to the Mara. Their
-  thresholds and strength are drawn as any calf's are. Each calf keeps its name and threshold.
+  thresholds and strength are drawn as any calf's are. Nobody is born once the migration has ended.
 - At each new river the adults are ranked by their last threshold, with ties in herd order. The first
   six get a threshold of 1, the next six 2, and so on. Every follower's place on the bank, and how
   long it watches, are drawn afresh.
-- Each adult and calf arrives with the strength that it set out or was born with. The old cow gets
-  back half of what she lacks, rounded down.
-- It ends after the Mara, or at an earlier river if no adult reached the ramp. The old cow doesn't
-  count as an adult. Nobody is born after that.
-- `n` does nothing until the crossing is over. The line under the river then says that it goes on with
-  so many adults and calves, not counting those to be born, or that it ends the migration.
-- `r` restarts the river with the herd exactly as it arrived, even after the result. A try in which
-  no time passed isn't counted.
+- Each adult and calf arrives with the strength that it set out or was born with. What the old cow
+  gets back is rounded down.
+- After a result, the line under the river says that `n` goes on with so many adults and calves, not
+  counting those to be born, or that it ends the migration.
+- A try in which no time passed isn't counted, and time that's skipped counts as passed. Starting
+  again from the last card counts the tries afresh.
 - The bottom line gives the river's number, of three.
-- The Grumeti and the Mara open with a card, which only Enter or Space closes. It gives the counts of
-  adults and calves, names the newborn and says what's hard there. `r`, `n` and steering do nothing
-  until it's closed, and a retry doesn't show it again.
-- The last card gives each river's fates and tries, and names each calf that was born once. It always
-  fits 80 by 24. On it, `r` starts this herd again and `n` the next, with the tries counted afresh.
-- Its stars go by the calves at the Mara's ramp: three for all 16, two for 12 and one for 6. Calves at
-  an earlier ramp, where no adult landed, are named as at that ramp but earn no stars.
-- The help can be opened over either card, and closing it brings that card back.
+- The Grumeti and the Mara open with a card, which gives the counts of adults and calves, names the
+  newborn and says what's hard there. `r`, `n` and steering do nothing until it's closed, and a retry
+  doesn't show it again.
+- The last card names each calf that was born once. Calves at an earlier ramp than the Mara's, where
+  no adult landed, are named as at that ramp but earn no stars.
+- After the largest herd number comes herd 0, in practice too.
 
 ### Practice
-- `--river` takes `sand`, `grumeti` or `mara`. Any other name is refused, with exit code 2.
-- Each river has its own fresh herd, and can be skipped at any time. After the Mara comes the Sand
-  River with the next herd, still in practice.
-- It shows nothing of the migration: neither card, no river's number, and no word of it in the help.
+- `--river` refuses any name but the three, with exit code 2.
+- After the Mara comes the Sand River with the next herd, still in practice.
+- It shows nothing of the migration: no opening or last card, no river's number, and no word of it in
+  the help.

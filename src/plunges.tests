@@ -104,7 +104,7 @@ test "turning back and then swimming on doesn't scatter the column" {
   expect fates(crossing, :adult).waiting == left and crossing.cow().state == :swept
 }
 
-// NOTES.md's rules for lines, worked out from where the animals go and from nothing else.
+// The rules for lines in README.md and NOTES.md, worked out only from where the animals go.
 type Model {
   // For each plunge, where she first swam into each 2m of the river.
   lines: List<List<Int>> = [],

@@ -120,7 +120,7 @@ test "the first adult to get ahead of her line is drawn as hesitating" {
 
 type Ticks = Int where 10 <= it <= 50
 
-// The rule as NOTES.md gives it, worded apart from the code.
+// The rule as README.md gives it, worded apart from the code.
 fn should_hesitate(beast: Animal, crossing: Crossing) -> Bool {
   is_ahead_of_line = beast.place.y >= 2000 * crossing.line_of(beast).places().size
   beast.state == :swimming and beast.place.y < 20_000 and (is_ahead_of_line or beast.resolve == 0)
