@@ -85,27 +85,27 @@ fn leg_rows(leg: Leg, stream: River) {
   }
 }
 
+fn name_the_lost(leg: Leg, stream: River) {
+  proved require herd.has_names_for(leg.animals)
+
+  swept = outcome.calves_in(:swept, leg.animals)
+  waiting = outcome.calves_in(:waiting, leg.animals)
+  roll_call(swept, "Washed up at the {stream.name}", scene.swept_style)
+  roll_call(waiting, "Left at the {stream.name}", Style { bold: true })
+}
+
 pub fn last_card(journey: Migration) {
   proved require journey.has_ended()
 
-  ui.panel(outcome.migration_title(journey), width: :fixed(card_width), padding: (1, 0), () => {
+  title = outcome.migration_title(journey)
+  at_ramp = outcome.calves_in(:landed, journey.legs[journey.stage].animals)
+  ui.panel(title, width: :fixed(card_width), padding: (1, 0), () => {
     ui.label(leg_row("", "", "landed", "washed up", "left", ""), style: Style { dim: true })
     for stage, leg in journey.legs { leg_rows(leg, river.route[stage]) }
 
     ui.separator()
-    at_ramp = outcome.calves_in(:landed, journey.legs[journey.stage].animals)
     roll_call(at_ramp, "At the {river.route[journey.stage].name}'s ramp", scene.calf_style)
-    for stage, leg in journey.legs {
-      name = river.route[stage].name
-      roll_call(
-        outcome.calves_in(:swept, leg.animals),
-        "Washed up at the {name}",
-        scene.swept_style,
-      )
-      roll_call(outcome.calves_in(:waiting, leg.animals), "Left at the {name}", Style {
-        bold: true,
-      })
-    }
+    for stage, leg in journey.legs { name_the_lost(leg, river.route[stage]) }
   })
 }
 
